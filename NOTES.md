@@ -1,0 +1,18 @@
+# Notes
+
+## Open questions
+- **What if the trace ends before a trigger's deadline?** SPEC.md says that a trigger is violated
+  "exactly when no response occurs in cycles t through t+N", so an unanswered trigger near the end is
+  a violation, with t+N as its failure cycle. A longer simulation might have answered it, so the
+  report says that the trace ended first. The other reading would call it undecided, and let it pass.
+- **Is a trigger that stays true for five cycles one trigger or five?** Five, since SPEC.md judges
+  "a trigger at cycle t". The other reading would count only the rising edge.
+
+## Rules that must always hold
+1. A trigger at cycle t is reported exactly when no response occurs in cycles t through t+N.
+2. A response for one trigger never hides a missing response for another, and one response answers
+   every trigger whose window contains it.
+3. Jumping over unchanged stretches gives the same verdicts as checking one cycle at a time.
+4. Every failed trigger has one entry, and the entries are ordered by trigger cycle.
+5. An entry gives t+N as the failure cycle, and shows the values that the trace really has there.
+6. A trace or a property that can't be understood is refused, and never counts as a pass.
