@@ -1,0 +1,60 @@
+// Sets of clock cycles, kept as spans so that a long stretch costs no more than a short one.
+
+// Cycle numbers and bounds stop here, so that a cycle plus a bound always fits in an Int.
+pub const max_cycles = 1_000_000_000_000_000_000
+
+pub type Cycle = Int where 0 <= it <= max_cycles
+
+// The cycles from `start` up to, but not including, `end`.
+pub data Span { start: Cycle, end: Cycle }
+
+pub type CycleSet { pub readonly spans: List<Span> }
+  // No span is empty, and the spans are in order with gaps between them.
+  claim every span in @spans { span.start < span.end }
+  claim every j in 0..@spans.size {
+    every i in 0..j { @spans[i].end < @spans[j].start }
+  }
+
+pub fn CycleSet.new() -> CycleSet { CycleSet { spans: [] } }
+
+pub spec fn CycleSet.has(self, cycle: Int) -> Bool {
+  any span in @spans { span.start <= cycle < span.end }
+}
+
+// Returns the cycle after the last one in the set, or 0 if the set is empty.
+pub fn CycleSet.end(self) -> Cycle {
+  claim every cycle: Int {
+    if @has(cycle) { 0 <= cycle < result }
+  }
+
+  if @spans.last() is some(last) { last.end } else { 0 }
+}
+
+// Adds the cycles from `start` up to `end`, which come after all that the set has.
+pub fn CycleSet.add(edit self, start: Cycle, end: Cycle) {
+  require @end() <= start < end
+  claim @end() == end
+  claim every cycle: Int {
+    @has(cycle) == ((old self).has(cycle) or start <= cycle < end)
+  }
+
+  if edit @spans.last() is some(last) and last.end == start {
+    last.end = end
+  } else {
+    @spans.push(Span { start, end })
+  }
+}
+
+// Returns the earliest cycle in the set that isn't before `from`.
+pub fn CycleSet.first_from(self, from: Int) -> Cycle? {
+  claim if result is some(first) { from <= first and @has(first) }
+  claim every cycle: Int {
+    if from <= cycle and @has(cycle) { result is some(first) and first <= cycle }
+  }
+
+  span = try @spans.get(@spans.partition_point(span => span.end <= from))
+  max(span.start, from)
+}
+
+// Returns the number of cycles in the set.
+pub fn CycleSet.count(self) -> Int { @spans.sum(span => span.end - span.start) }
