@@ -30,10 +30,21 @@ pub fn CycleSet.end(self) -> Cycle {
   if @spans.last() is some(last) { last.end } else { 0 }
 }
 
+// The spans that a set has once the cycles from `start` up to `end`, if any, are added to it.
+pub spec fn with_span(spans: [Span], start: Cycle, end: Cycle) -> [Span] {
+  if end <= start { return spans }
+  if spans.last() is some(last) and last.end == start {
+    spans[..spans.size - 1] + [Span { start: last.start, end }]
+  } else {
+    spans + [Span { start, end }]
+  }
+}
+
 // Adds the cycles from `start` up to `end`, which come after all that the set has.
 pub fn CycleSet.add(edit self, start: Cycle, end: Cycle) {
   require @end() <= start < end
   claim @end() == end
+  claim @spans == with_span(old @spans, start, end)
   claim every cycle: Int {
     @has(cycle) == ((old self).has(cycle) or start <= cycle < end)
   }
@@ -45,6 +56,16 @@ pub fn CycleSet.add(edit self, start: Cycle, end: Cycle) {
   }
 }
 
+// Returns the span that has the cycle `from`, or else the next span after it.
+pub fn CycleSet.span_from(self, from: Int) -> Span? {
+  claim if result is some(span) { from < span.end and @spans.has(span) }
+  claim every cycle: Int {
+    if from <= cycle and @has(cycle) { result is some(span) and span.start <= cycle }
+  }
+
+  try @spans.get(@spans.partition_point(span => span.end <= from))
+}
+
 // Returns the earliest cycle in the set that isn't before `from`.
 pub fn CycleSet.first_from(self, from: Int) -> Cycle? {
   claim if result is some(first) { from <= first and @has(first) }
@@ -52,7 +73,7 @@ pub fn CycleSet.first_from(self, from: Int) -> Cycle? {
     if from <= cycle and @has(cycle) { result is some(first) and first <= cycle }
   }
 
-  span = try @spans.get(@spans.partition_point(span => span.end <= from))
+  span = try @span_from(from)
   max(span.start, from)
 }
 
