@@ -1,0 +1,63 @@
+// One signal's values over time, kept as runs.
+import ./cycles { Cycle, CycleSet, max_cycles }
+
+// The signal has this value from `start` up to, but not including, `end`.
+pub data Run { start: Cycle, end: Cycle, value: Text }
+
+pub type Signal { pub readonly runs: List<Run> }
+  // The runs follow each other from cycle 0, with no gaps and no overlaps.
+  claim every run in @runs { run.start < run.end }
+  claim every i, run in @runs {
+    run.start == if i == 0 { 0 } else { @runs[i - 1].end }
+  }
+  claim every j in 0..@runs.size {
+    every i in 0..j { @runs[i].end <= @runs[j].start }
+  }
+
+pub fn Signal.new() -> Signal { Signal { runs: [] } }
+
+pub spec fn Signal.has_value(self, value: Str, cycle: Int) -> Bool {
+  any run in @runs { run.start <= cycle < run.end and run.value == value }
+}
+
+pub fn Signal.cycle_count(self) -> Cycle {
+  if @runs.last() is some(last) { last.end } else { 0 }
+}
+
+// Makes the signal longer, by holding `value` for `count` more cycles.
+pub fn Signal.hold(edit self, take value: Text, count: Int) {
+  require 1 <= count <= max_cycles - @cycle_count()
+
+  start = @cycle_count()
+  if edit @runs.last() is some(last) and last.value == value {
+    last.end = start + count
+  } else {
+    @runs.push(Run { start, end: start + count, value })
+  }
+}
+
+pub fn Signal.value_at(self, cycle: Int) -> Str {
+  require 0 <= cycle < @cycle_count()
+  claim @has_value(result, cycle)
+
+  @runs[@runs.partition_point(run => run.end <= cycle)].value
+}
+
+// Returns the cycles in which the signal has this value.
+pub fn Signal.cycles_with(self, value: Str) -> CycleSet {
+  claim every cycle: Int { result.has(cycle) == @has_value(value, cycle) }
+
+  var matching = CycleSet()
+  for done, run in @runs {
+    invariant matching.end() <= if done == 0 { 0 } else { @runs[done - 1].end }
+    invariant every cycle: Int {
+      matching.has(cycle) == any earlier in @runs[..done] {
+        earlier.start <= cycle < earlier.end and earlier.value == value
+      }
+    }
+
+    if run.value == value { matching.add(run.start, run.end) }
+  }
+
+  matching
+}
