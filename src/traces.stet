@@ -1,0 +1,59 @@
+// Reads a trace file. Each line has a signal's name and then its runs, as in `req 0*10 1 0*5`.
+import ./cycles { Cycle, max_cycles }
+import ./signals { Signal }
+import ./syntax { Mistake }
+
+pub type Trace { signals: Map<Text, Signal>, pub readonly cycle_count: Cycle }
+  claim every _, signal in @signals { signal.cycle_count() == @cycle_count }
+
+pub fn Trace.signal(self, name: Str) -> read Signal {
+  @signals.get(name) else fail Mistake { message: "the trace has no signal named \"{name}\"" }
+}
+
+// A run is VALUE*CYCLES, or just VALUE for one cycle.
+fn add_run(edit signal: Signal, run: Str) {
+  (value, count_text) = run.cut('*')
+  digits = count_text else "1"
+  if not syntax.is_value(value) or digits.is_empty() or not digits.bytes.all(c => c.is_digit()) {
+    fail Mistake { message: "expected a run such as 1 or 0*20, but found \"{run}\"" }
+  }
+
+  match digits.parse_digits(10) {
+    some(0) => fail Mistake { message: "the run \"{run}\" has no cycles" }
+    some(count) if count <= max_cycles - signal.cycle_count() => signal.hold(value, count)
+    else => fail Mistake { message: "a signal can't be longer than {max_cycles} cycles" }
+  }
+}
+
+// A name that has been seen before continues its signal.
+fn add_line(edit signals: Map<Text, Signal>, line: Str) {
+  var words = line.words()
+  name = words.next() else panic("blank lines are left out")
+  if not syntax.is_name(name) {
+    fail Mistake { message: "expected a signal's name, but found \"{name}\"" }
+  }
+
+  edit signal = signals.get_or_insert(name, Signal())
+  count_before = signal.cycle_count()
+  while words.next() is some(run) { add_run(edit signal, run) }
+  if signal.cycle_count() == count_before { fail Mistake { message: "{name} has no runs" } }
+}
+
+pub fn parse(text: Str) -> Trace {
+  var signals = Map<Text, Signal>()
+  syntax.each_line(text, line => add_line(edit signals, line))
+
+  // A file that was cut short usually shows up here, as signals of different lengths.
+  first_name = signals.keys().first() else fail Mistake { message: "the trace has no signals" }
+  cycle_count = signals[first_name].cycle_count()
+  for name, signal in signals {
+    if signal.cycle_count() != cycle_count {
+      length = signal.cycle_count().with_noun("cycle")
+      fail Mistake {
+        message: "{name} has {length}, but {first_name} has {cycle_count.with_commas()}",
+      }
+    }
+  }
+
+  Trace { signals, cycle_count }
+}
