@@ -1,0 +1,72 @@
+// Reads a property, such as `grant: req -> gnt within 8`.
+import ./cycles { Cycle, max_cycles }
+import ./syntax { Mistake }
+
+// True in the cycles where a signal has a value.
+pub data Condition {
+  signal: Text,
+  value: Text,
+  is_bit: Bool,  // It was written as `req` or `!req`, which only makes sense for a single bit.
+}
+
+pub data Property { name: Text?, trigger: Condition, response: Condition, bound: Cycle }
+
+Condition is Shown {
+  fn text(self) -> Text {
+    if not @is_bit { return "{@signal}={@value}" }
+    if @value == "1" { @signal } else { "!{@signal}" }
+  }
+}
+
+pub Property is Shown {
+  fn text(self) -> Text {
+    promise = "{@trigger} -> {@response} within {@bound}"
+    if @name is some(name) { "{name}: {promise}" } else { promise }
+  }
+}
+
+fn parse_condition(word: Str) -> Condition {
+  condition = if word.cut('=') is (signal, some(value)) {
+    Condition { signal, value, is_bit: false }
+  } else if word.strip_prefix("!") is some(signal) {
+    Condition { signal, value: "0", is_bit: true }
+  } else {
+    Condition { signal: word, value: "1", is_bit: true }
+  }
+
+  if not syntax.is_name(condition.signal) or not syntax.is_value(condition.value) {
+    fail Mistake { message: "expected SIGNAL, !SIGNAL or SIGNAL=VALUE, but found \"{word}\"" }
+  }
+
+  condition
+}
+
+fn parse_bound(word: Str) -> Cycle {
+  if word.parse_digits(10) is some(bound) and bound <= max_cycles { return bound }
+  fail Mistake { message: "expected a bound from 0 to {max_cycles}, but found \"{word}\"" }
+}
+
+// Splits off the name before a colon, if there is one.
+fn cut_name(text: Str) -> (Text?, Str) {
+  (before, some(rest)) = text.cut(':') else return (none, text)
+  name = before.trim()
+  if not syntax.is_name(name) {
+    fail Mistake { message: "expected a property's name, but found \"{name}\"" }
+  }
+
+  (name, rest)
+}
+
+pub fn parse(text: Str) -> Property {
+  (name, promise) = cut_name(text)
+  spaced = promise.replace("->", " -> ")
+  [trigger, "->", response, "within", bound] = spaced.words().list()
+    else fail Mistake { message: "expected TRIGGER -> RESPONSE within N" }
+
+  Property {
+    name,
+    trigger: parse_condition(trigger),
+    response: parse_condition(response),
+    bound: parse_bound(bound),
+  }
+}

@@ -1,0 +1,41 @@
+fn mistake_in(text: Str) -> Text {
+  _ = parse(text) catch e { return e.message }
+  "nothing is wrong"
+}
+
+test "a property has a trigger, a response, a bound and perhaps a name" {
+  expect parse(" wake : !sleep_n->state=RUN  within 8") == Property {
+    name: "wake",
+    trigger: Condition { signal: "sleep_n", value: "0", is_bit: true },
+    response: Condition { signal: "state", value: "RUN", is_bit: false },
+    bound: 8,
+  }
+
+  expect parse("req -> gnt within 0").trigger
+    == Condition { signal: "req", value: "1", is_bit: true }
+}
+
+test "a property is shown as it's written" {
+  text = each("a -> !b within 0", "p: a=1 -> b[2]=-1 within 1000000000000000000")
+  expect "{parse(text)}" == text
+}
+
+test "a property of another shape is refused" {
+  text =
+    each("", "a -> b", "a b within 3", "a -> b within 3 4", "a -> b -> c within 3", "a -> b in 3")
+  expect mistake_in(text) == "expected TRIGGER -> RESPONSE within N"
+}
+
+test "a malformed condition is refused" {
+  word = each("a==1", "a!=1", "!a=1", "!!a", "a=", "a&b", "1")
+  expect mistake_in("{word} -> b within 3")
+    == "expected SIGNAL, !SIGNAL or SIGNAL=VALUE, but found \"{word}\""
+}
+
+test "a bound that's out of range is refused" {
+  word = each("-1", "x", "1.5", "1000000000000000001", "99999999999999999999")
+  expect mistake_in("a -> b within {word}")
+    == "expected a bound from 0 to 1000000000000000000, but found \"{word}\""
+}
+
+expect mistake_in(": a -> b within 3") == "expected a property's name, but found \"\""
