@@ -6,6 +6,10 @@ import ./syntax { Mistake }
 pub type Trace { signals: Map<Text, Signal>, pub readonly cycle_count: Cycle }
   claim every _, signal in @signals { signal.cycle_count() == @cycle_count }
 
+pub spec fn Trace.has_value(self, name: Str, value: Str, cycle: Int) -> Bool {
+  @signals.get(name) is some(signal) and signal.has_value(value, cycle)
+}
+
 pub fn Trace.signal(self, name: Str) -> read Signal {
   @signals.get(name) else fail Mistake { message: "the trace has no signal named \"{name}\"" }
 }
