@@ -1,0 +1,52 @@
+// These tests run the real main on a simulated machine.
+import server/scenarios { CommandResult, run_command }
+
+const bus = """
+  # The request at cycle 2 is granted late, and the one at cycle 8 never is.
+  req    0*2 1 0*5 1 0*7
+  gnt    0*7 1 0*8
+  state  IDLE*3 WAIT*4 RUN IDLE WAIT*7
+  """
+
+fn with_tool(scene: fn()) {
+  scenarios.run(main, autostart: false, files: [("bus", bus), ("bad", "a 1\nb 1*\n")], scene)
+}
+
+fn refused(message: Str) -> CommandResult {
+  CommandResult { exit_code: 2, stderr: "monitor: {message}\n" }
+}
+
+test "the exit code is 0 if every property holds" with scenarios {
+  with_tool(() => {
+    expect run_command("bus 'gnt -> req within 1' 'idle: state=OFF -> gnt within 0'")
+      == CommandResult {
+        stdout: """
+          Checked 16 cycles.
+          PASS  gnt -> req within 1  (1 trigger)
+          PASS  idle: state=OFF -> gnt within 0  (never triggered)
+
+          """,
+      }
+  })
+}
+
+test "the exit code is 1 if any property is violated" with scenarios {
+  with_tool(() => {
+    checked = run_command("- 'req -> gnt within 5' 'gnt -> req within 1'", input: bus)
+    expect checked.exit_code == 1
+    expect checked.stdout.contains("FAIL  req -> gnt within 5  (1 of 2 triggers failed)\n")
+  })
+}
+
+test "bad input is refused, with no report" with scenarios {
+  with_tool(() => {
+    expect run_command("bus") == refused("there's no property to check")
+    expect run_command("gone 'a -> b within 1'") == refused("gone: no such file or folder")
+    expect run_command("bad 'a -> b within 1'")
+      == refused("bad:2: expected a run such as 1 or 0*20, but found \"1*\"")
+    expect run_command("bus 'req -> gnt'")
+      == refused("'req -> gnt': expected TRIGGER -> RESPONSE within N")
+    expect run_command("bus 'req -> gnt within 1' 'req -> ack within 1'")
+      == refused("'req -> ack within 1': the trace has no signal named \"ack\"")
+  })
+}
