@@ -50,3 +50,27 @@ test "bad input is refused, with no report" with scenarios {
       == refused("'req -> ack within 1': the trace has no signal named \"ack\"")
   })
 }
+
+test "each failed trigger has an entry, in order of trigger cycle" with scenarios {
+  with_tool(() => {
+    expect run_command("bus 'grant: req -> gnt within 4' 'gnt -> state=OFF within 9'")
+      == CommandResult {
+        exit_code: 1,
+        stdout: """
+          Checked 16 cycles.
+          FAIL  grant: req -> gnt within 4  (2 of 2 triggers failed)
+          FAIL  gnt -> state=OFF within 9  (1 of 1 trigger failed)
+
+          Trigger at cycle 2 failed at cycle 6: grant: req -> gnt within 4
+            The next response is at cycle 7, 1 cycle after the deadline.
+
+          Trigger at cycle 7 failed at cycle 16: gnt -> state=OFF within 9
+            There's no response, but the trace ends at cycle 15, before the deadline.
+
+          Trigger at cycle 8 failed at cycle 12: grant: req -> gnt within 4
+            There's no response in the rest of the trace.
+
+          """,
+      }
+  })
+}

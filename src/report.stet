@@ -1,6 +1,7 @@
 // Words the report.
 import ./traces { Trace }
 import ./verdicts { Verdict }
+import ./violations { Queue, Violation }
 
 fn outcome(verdict: Verdict) -> Text {
   triggers = verdict.trigger_count.with_noun("trigger")
@@ -13,8 +14,31 @@ fn outcome(verdict: Verdict) -> Text {
   }
 }
 
+// Says whether the response was late or never came, or whether it may have come after the trace.
+fn explanation(recorded: Trace, verdict: Verdict, violation: Violation) -> Text {
+  last_cycle = recorded.cycle_count - 1
+  if verdict.responses.first_from(violation.trigger) is some(late) {
+    delay = (late - violation.deadline).with_noun("cycle")
+    "The next response is at cycle {late}, {delay} after the deadline."
+  } else if last_cycle < violation.deadline {
+    "There's no response, but the trace ends at cycle {last_cycle}, before the deadline."
+  } else {
+    "There's no response in the rest of the trace."
+  }
+}
+
+fn heading(recorded: Trace, verdict: Verdict, violation: Violation) -> Text {
+  cycles = "Trigger at cycle {violation.trigger} failed at cycle {violation.deadline}"
+  "\n{cycles}: {verdict.property}\n  {explanation(recorded, verdict, violation)}\n"
+}
+
 // Passes the report to `add`, a piece at a time.
 pub fn write<E>(recorded: Trace, results: [Verdict], add: fn([u8]) fails E) {
   add("Checked {recorded.cycle_count.with_noun("cycle")}.\n")
   for verdict in results { add("{outcome(verdict)}\n") }
+
+  var queue = Queue(results)
+  while queue.pop() is some(violation) {
+    add(heading(recorded, results[violation.index], violation))
+  }
 }
