@@ -2,8 +2,9 @@
 import cli
 import io
 import system
+import ./cycles { Cycle }
 import ./properties { Property }
-import ./report
+import ./report { Report }
 import ./syntax { Mistake }
 import ./traces { Trace }
 import ./verdicts { Verdict }
@@ -13,9 +14,16 @@ import ./verdicts { Verdict }
 data Options {
   trace_file: cli.FileOrDash,  // lines such as `req 0*10 1 0*5`, or - for standard input
   properties: List<Text>,      // [NAME:] TRIGGER -> RESPONSE within N
+  show: List<Text>,            // show this signal's values in every entry too
+  context: Cycle = 2,          // cycles to show each side of a trigger and of its deadline
 }
 
-Options is cli.Cli { trace_file as "TRACE", properties as "PROPERTY" }
+Options is cli.Cli {
+  trace_file as "TRACE",
+  properties as "PROPERTY",
+  show as "-s --show SIGNAL",
+  context as "-C --context N"
+}
 
 const all_passed = 0
 const some_failed = 1
@@ -57,7 +65,11 @@ fn run(options: Options) -> u8 {
     fail refusal("'{property}'", e)
   })
 
-  io.with_stdout(add => report.write(recorded, results, add)) catch e {
+  findings = Report(recorded, results, options.show, options.context) catch e {
+    fail refusal("--show", e)
+  }
+
+  io.with_stdout(add => findings.write(add)) catch e {
     fail Stop { exit_code: report_lost, message: "the report is incomplete: {e}" }
   }
 

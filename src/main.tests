@@ -48,12 +48,14 @@ test "bad input is refused, with no report" with scenarios {
       == refused("'req -> gnt': expected TRIGGER -> RESPONSE within N")
     expect run_command("bus 'req -> gnt within 1' 'req -> ack within 1'")
       == refused("'req -> ack within 1': the trace has no signal named \"ack\"")
+    expect run_command("bus 'gnt -> req within 1' --show ack")
+      == refused("--show: the trace has no signal named \"ack\"")
   })
 }
 
 test "each failed trigger has an entry, in order of trigger cycle" with scenarios {
   with_tool(() => {
-    expect run_command("bus 'grant: req -> gnt within 4' 'gnt -> state=OFF within 9'")
+    expect run_command("bus -C 0 -s state 'grant: req -> gnt within 4' 'gnt -> state=OFF within 9'")
       == CommandResult {
         exit_code: 1,
         stdout: """
@@ -63,12 +65,23 @@ test "each failed trigger has an entry, in order of trigger cycle" with scenario
 
           Trigger at cycle 2 failed at cycle 6: grant: req -> gnt within 4
             The next response is at cycle 7, 1 cycle after the deadline.
+            cycle  req  gnt  state
+                2  1    0    IDLE   <- trigger
+              ...
+                6  0    0    WAIT   <- deadline
 
           Trigger at cycle 7 failed at cycle 16: gnt -> state=OFF within 9
             There's no response, but the trace ends at cycle 15, before the deadline.
+            cycle  gnt  state
+                7  1    RUN    <- trigger
+              ...
 
           Trigger at cycle 8 failed at cycle 12: grant: req -> gnt within 4
             There's no response in the rest of the trace.
+            cycle  req  gnt  state
+                8  1    0    IDLE   <- trigger
+              ...
+               12  0    0    WAIT   <- deadline
 
           """,
       }

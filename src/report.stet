@@ -1,7 +1,29 @@
 // Words the report.
+import ./cycles { Cycle }
+import ./excerpts { Layout }
 import ./traces { Trace }
 import ./verdicts { Verdict }
 import ./violations { Queue, Violation }
+
+// There's one layout for each verdict.
+pub type Report { recorded: read Trace, results: [Verdict], layouts: List<Layout> }
+
+// Each entry shows its property's own signals, and then those in `also_shown`.
+pub fn Report.new(
+  recorded: Trace,
+  results: [Verdict],
+  also_shown: [Text],
+  context: Cycle,
+) -> Report {
+  var layouts = List<Layout>()
+  for verdict in results {
+    var names: List<Text> = [verdict.property.trigger.signal, verdict.property.response.signal]
+    names.extend(also_shown)
+    layouts.push(Layout(recorded, names, context))
+  }
+
+  Report { recorded, results, layouts }
+}
 
 fn outcome(verdict: Verdict) -> Text {
   triggers = verdict.trigger_count.with_noun("trigger")
@@ -33,12 +55,13 @@ fn heading(recorded: Trace, verdict: Verdict, violation: Violation) -> Text {
 }
 
 // Passes the report to `add`, a piece at a time.
-pub fn write<E>(recorded: Trace, results: [Verdict], add: fn([u8]) fails E) {
-  add("Checked {recorded.cycle_count.with_noun("cycle")}.\n")
-  for verdict in results { add("{outcome(verdict)}\n") }
+pub fn Report.write<E>(self, add: fn([u8]) fails E) {
+  add("Checked {@recorded.cycle_count.with_noun("cycle")}.\n")
+  for verdict in @results { add("{outcome(verdict)}\n") }
 
-  var queue = Queue(results)
+  var queue = Queue(@results)
   while queue.pop() is some(violation) {
-    add(heading(recorded, results[violation.index], violation))
+    add(heading(@recorded, @results[violation.index], violation))
+    @layouts[violation.index].write(violation, add)
   }
 }
