@@ -2,6 +2,7 @@
 import cli
 import io
 import system
+import user
 import ./cycles { Cycle }
 import ./properties { Property }
 import ./report { Report }
@@ -29,6 +30,8 @@ const all_passed = 0
 const some_failed = 1
 const bad_input = 2
 const report_lost = 3
+
+const pager_batch_bytes = 32 * 1024
 
 // Stops the command with this exit code and message.
 type Stop { exit_code: u8, message: Text }
@@ -58,6 +61,24 @@ fn read_properties(options: Options) -> List<Property> {
   all
 }
 
+// The report is written only as fast as the pager reads it, and quitting the pager stops it.
+fn page(findings: Report) {
+  user.any_pager(add => {
+    var pending = List<u8>()
+    findings.write(piece => {
+      pending.extend(piece)
+      if pending.size >= pager_batch_bytes {
+        add(pending)
+        pending.clear()
+      }
+    })
+
+    add(pending)
+  }) catch e {
+    fail Stop { exit_code: report_lost, message: "couldn't show the report: {e}" }
+  }
+}
+
 fn run(options: Options) -> u8 {
   wanted = read_properties(options)
   recorded = read_trace(options.trace_file)
@@ -69,10 +90,7 @@ fn run(options: Options) -> u8 {
     fail refusal("--show", e)
   }
 
-  io.with_stdout(add => findings.write(add)) catch e {
-    fail Stop { exit_code: report_lost, message: "the report is incomplete: {e}" }
-  }
-
+  page(findings)
   if results.any(verdict => verdict.is_violated()) { some_failed } else { all_passed }
 }
 
