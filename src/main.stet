@@ -15,6 +15,7 @@ import ./verdicts { Verdict }
 data Options {
   trace_file: cli.FileOrDash,  // lines such as `req 0*10 1 0*5`, or - for standard input
   properties: List<Text>,      // [NAME:] TRIGGER -> RESPONSE within N
+  files: List<cli.File>,       // check the properties in this file too, one on each line
   show: List<Text>,            // show this signal's values in every entry too
   context: Cycle = 2,          // cycles to show each side of a trigger and of its deadline
 }
@@ -22,6 +23,7 @@ data Options {
 Options is cli.Cli {
   trace_file as "TRACE",
   properties as "PROPERTY",
+  files as "-f --file FILE",
   show as "-s --show SIGNAL",
   context as "-C --context N"
 }
@@ -41,18 +43,30 @@ fn refusal(source: Str, mistake: Mistake) -> Stop {
   Stop { exit_code: bad_input, message: "{source}{line}: {mistake.message}" }
 }
 
-fn read_trace(file: cli.FileOrDash) -> Trace {
-  bytes = io.reader_or_stdin(file.path()).read_all() catch e {
+// Reads standard input if there's no path. Bytes that aren't UTF-8 can only pass in a comment.
+fn read_text(path: Path?) -> Text {
+  bytes = io.reader_or_stdin(path).read_all() catch e {
     fail Stop { exit_code: bad_input, message: "{e.unquoted()}" }
   }
 
-  traces.parse(bytes.utf8_lossy()) catch e { fail refusal("{file}", e) }
+  bytes.utf8_lossy()
+}
+
+fn read_trace(file: cli.FileOrDash) -> Trace {
+  traces.parse(read_text(file.path())) catch Mistake(e) { fail refusal("{file}", e) }
 }
 
 fn read_properties(options: Options) -> List<Property> {
-  all = options.properties.map(text => properties.parse(text) catch e {
-    fail refusal("'{text}'", e)
-  })
+  var all = List<Property>()
+  for file in options.files {
+    all += properties.parse_file(read_text(file.path())) catch Mistake(e) {
+      fail refusal("{file}", e)
+    }
+  }
+
+  for text in options.properties {
+    all.push(properties.parse(text) catch e { fail refusal("'{text}'", e) })
+  }
 
   if all.is_empty() {
     fail Stop { exit_code: bad_input, message: "there's no property to check" }

@@ -1,5 +1,5 @@
 // These tests run the real main on a simulated machine.
-import server/scenarios { CommandResult, run_command }
+import server/scenarios { CommandResult, run_command, write_file }
 
 const bus = """
   # The request at cycle 2 is granted late, and the one at cycle 8 never is.
@@ -85,5 +85,32 @@ test "each failed trigger has an entry, in order of trigger cycle" with scenario
 
           """,
       }
+  })
+}
+
+test "properties can come from files, and those are listed first" with scenarios {
+  with_tool(() => {
+    write_file("promises", "# Arbiter.\nbusy: req -> state=WAIT within 1\n\ngnt -> req within 1\n")
+    expect run_command("bus 'req -> req within 0' -f promises") == CommandResult {
+      stdout: """
+        Checked 16 cycles.
+        PASS  busy: req -> state=WAIT within 1  (2 triggers)
+        PASS  gnt -> req within 1  (1 trigger)
+        PASS  req -> req within 0  (2 triggers)
+
+        """,
+    }
+  })
+}
+
+test "a file of properties that's malformed or empty is refused" with scenarios {
+  with_tool(() => {
+    write_file("promises", "gnt -> req within 1\nreq -> gnt\n")
+    expect run_command("bus -f promises")
+      == refused("promises:2: expected TRIGGER -> RESPONSE within N")
+
+    write_file("promises", "# Nothing yet.\n")
+    expect run_command("bus 'req -> req within 0' -f promises")
+      == refused("promises: the file has no properties")
   })
 }

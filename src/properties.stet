@@ -70,3 +70,12 @@ pub fn parse(text: Str) -> Property {
     bound: parse_bound(bound),
   }
 }
+
+// Reads a file that has a property on each line.
+pub fn parse_file(text: Str) -> List<Property> {
+  var all = List<Property>()
+  syntax.each_line(text, line => all.push(parse(line)))
+  if all.is_empty() { fail Mistake { message: "the file has no properties" } }
+
+  all
+}
