@@ -1,0 +1,37 @@
+#!/bin/sh
+# Runs the built program, $PROGRAM, on the longest trace and on a busy one. It starts in an empty
+# folder.
+set -eu
+
+# Checks a trace that has violations, and compares the entries' headings with standard input.
+expect_entries() {
+  code=0
+  "$PROGRAM" "$@" > report < /dev/null || code=$?
+  [ "$code" = 1 ] || { echo "$*: expected exit code 1, but got $code"; exit 1; }
+  grep '^Trigger' report > entries
+  diff - entries
+}
+
+# 10^18 cycles, with the largest bound. Only the last trigger comes after the response.
+cat > longest <<'END'
+req 1*1000000000000000000
+gnt 0*999999999999999998 1 0
+END
+property='req -> gnt within 1000000000000000000'
+echo "Trigger at cycle 999999999999999999 failed at cycle 1999999999999999999: $property" |
+  expect_entries longest "$property"
+
+# Four million runs. Each of a million requests is granted after 8 cycles, except that every
+# hundredth takes 9.
+awk 'BEGIN {
+  for (i = 0; i < 1000000; i++) {
+    print "req 1 0*999"
+    print (i % 100 == 0 ? "gnt 0*9 1 0*990" : "gnt 0*8 1 0*991")
+  }
+}' > busy
+property='req -> gnt within 8'
+awk -v property="$property" 'BEGIN {
+  for (t = 0; t < 1000000000; t += 100000) {
+    printf "Trigger at cycle %d failed at cycle %d: %s\n", t, t + 8, property
+  }
+}' | expect_entries busy "$property"
