@@ -32,6 +32,8 @@ fn cycles_where(recorded: Trace, condition: Condition) -> CycleSet {
 }
 
 pub fn judge(recorded: Trace, property: Property) -> Verdict {
+  claim if succeeds { result.property == property }
+
   // A trigger at cycle t fails exactly when no response occurs in cycles t through t + bound.
   claim if succeeds {
     every t: Int {
