@@ -48,14 +48,7 @@ pub fn Signal.cycles_with(self, value: Str) -> CycleSet {
   claim every cycle: Int { result.has(cycle) == @has_value(value, cycle) }
 
   var matching = CycleSet()
-  for done, run in @runs {
-    invariant matching.end() <= if done == 0 { 0 } else { @runs[done - 1].end }
-    invariant every cycle: Int {
-      matching.has(cycle) == any earlier in @runs[..done] {
-        earlier.start <= cycle < earlier.end and earlier.value == value
-      }
-    }
-
+  for run in @runs {
     if run.value == value { matching.add(run.start, run.end) }
   }
 

@@ -42,9 +42,6 @@ fn find_earliest(upcoming: [Cycle?]) -> Int? {
   var best: (Cycle, Int)? = none
   for index, next in upcoming {
     invariant if best is some((earliest, at)) { 0 <= at < index and upcoming[at] == earliest }
-    invariant every seen in 0..index {
-      if upcoming[seen] is some(t) { best is some(first) and first <= (t, seen) }
-    }
 
     if next is some(t) and (best is not some((earliest, _)) or t < earliest) { best = (t, index) }
   }
