@@ -16,3 +16,15 @@
 4. Every failed trigger has one entry, and the entries are ordered by trigger cycle.
 5. An entry gives t+N as the failure cycle, and shows the values that the trace really has there.
 6. A trace or a property that can't be understood is refused, and never counts as a pass.
+
+## Other rules
+- Entries with the same trigger cycle are in the order of their properties. Properties from files
+  come before those on the command line.
+- A property that never triggers passes, and its summary says "never triggered".
+- `req` and `!req` are refused for a signal that has any value but 0, 1, x or z (in either case).
+- A name has ASCII letters, digits and `_ . / $ [ ]`, and doesn't begin with a digit. A value has
+  ASCII letters, digits and `_ . - '`. Case matters in both.
+- A trace with no signals, a run of 0 cycles, a file with no properties, and a command with no
+  properties are all refused.
+- Quitting the pager early leaves the exit code as the verdict. A closed pipe, as with `| head`, ends
+  the command with 141.
