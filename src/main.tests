@@ -114,3 +114,15 @@ test "a file of properties that's malformed or empty is refused" with scenarios 
       == refused("promises: the file has no properties")
   })
 }
+
+test "a line that ends with CR alone is refused, so its comment hides nothing" with scenarios {
+  with_tool(() => {
+    write_file("promises", "gnt -> req within 1 # This holds.\rreq -> gnt within 1\r")
+    expect run_command("bus -f promises")
+      == refused("promises:1: a line must end with LF or CR LF, not CR")
+
+    write_file("late", "req 0\ngnt 0 # Reset.\rreq 1\rgnt 0\r")
+    expect run_command("late 'req -> gnt within 0'")
+      == refused("late:2: a line must end with LF or CR LF, not CR")
+  })
+}

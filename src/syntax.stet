@@ -21,6 +21,11 @@ pub fn is_value(word: Str) -> Bool {
 // Passes on each line that isn't blank, without its comment, and adds its number to any mistake.
 pub fn each_line(text: Str, read_line: fn(Str) fails Mistake) {
   for index, line in text.trim_prefix("\u{feff}").lines() {
+    // An editor may show this as two lines, but a comment in the first would swallow the second.
+    if line.trim().has('\r') {
+      fail Mistake { message: "a line must end with LF or CR LF, not CR", line_number: index + 1 }
+    }
+
     (content, _) = line.cut('#')
     if content.is_blank() { continue }
     read_line(content) catch e { fail Mistake { message: e.message, line_number: index + 1 } }

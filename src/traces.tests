@@ -27,6 +27,7 @@ test "runs, comments and continued signals are read" {
 
 test "a file from Windows is read" {
   expect values(parse("\u{feff}a 0 1\r\nb 1*2\r\n"), "a") == "0 1"
+  expect values(parse("a 0 # Converted twice.\r\r\na 1\r"), "a") == "0 1"
 }
 
 test "a malformed run is refused" {
