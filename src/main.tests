@@ -126,3 +126,64 @@ test "a line that ends with CR alone is refused, so its comment hides nothing" w
       == refused("late:2: a line must end with LF or CR LF, not CR")
   })
 }
+
+test "one violated property makes the exit code 1, wherever it comes" with scenarios {
+  var promises = List.filled_by(20, _ => "'gnt -> req within 1'")
+  promises[each(0, 1, 2, 10, 19)] = "'req -> gnt within 5'"
+  with_tool(() => {
+    expect run_command("bus {promises.join(" ")}").exit_code == 1
+  })
+}
+
+test "every file's properties are checked, in the order of the files" with scenarios {
+  with_tool(() => {
+    write_file("c", "first: req -> gnt within 5\n")
+    write_file("b", "second: gnt -> req within 1\n")
+    write_file("a", "third: gnt -> req within 2\n")
+    checked = run_command("bus -f c --file b -f a")
+    expect checked.exit_code == 1
+    expect checked.stdout.lines()[1..5] == [
+      "FAIL  first: req -> gnt within 5  (1 of 2 triggers failed)",
+      "PASS  second: gnt -> req within 1  (1 trigger)",
+      "PASS  third: gnt -> req within 2  (1 trigger)",
+      "",
+    ]
+  })
+}
+
+test "one missing file or signal among good ones is refused" with scenarios {
+  with_tool(() => {
+    write_file("good", "gnt -> req within 1\n")
+    expect run_command("bus -f good -f gone -f good") == refused("gone: no such file or folder")
+    expect run_command("bus -f good -s req -s state -s ack")
+      == refused("--show: the trace has no signal named \"ack\"")
+  })
+}
+
+test "by default, an entry has two cycles of context, for every signal shown" with scenarios {
+  with_tool(() => {
+    expect run_command("bus 'state=RUN -> state=OFF within 6' --show req -s gnt") == CommandResult {
+      exit_code: 1,
+      stdout: """
+        Checked 16 cycles.
+        FAIL  state=RUN -> state=OFF within 6  (1 of 1 trigger failed)
+
+        Trigger at cycle 7 failed at cycle 13: state=RUN -> state=OFF within 6
+          There's no response in the rest of the trace.
+          cycle  state  req  gnt
+              5  WAIT   0    0
+              6  WAIT   0    0
+              7  RUN    0    1    <- trigger
+              8  IDLE   1    0
+              9  WAIT   0    0
+            ...
+             11  WAIT   0    0
+             12  WAIT   0    0
+             13  WAIT   0    0    <- deadline
+             14  WAIT   0    0
+             15  WAIT   0    0
+
+        """,
+    }
+  })
+}

@@ -31,3 +31,26 @@ test "a signal that's missing, or isn't a bit, is refused" {
     ..,
   }
 }
+
+test "a bus is refused as a bit, however late it shows that it's a bus" {
+  value = each("2", "00", "01", "xx", "u", "-1")
+  recorded = traces.parse("bus 0 1*8 x {value} 0\nbit 0*12")
+  bus = each("bus", "!bus")
+  property = properties.parse(each("{bus} -> bit within 1", "bit -> {bus} within 1"))
+  expect judge(recorded, property) fails Mistake {
+    message: "bus is {value} at cycle 10, so it isn't a bit: write bus=VALUE",
+    ..,
+  }
+}
+
+test "a bit can be x or z in either case, and is then neither 1 nor 0" {
+  recorded = traces.parse("bit 1 x X z Z 0\nstuck 0*6")
+  expect judge(recorded, properties.parse("bit -> stuck within 0")).failed == wave("#.....")
+  expect judge(recorded, properties.parse("!bit -> stuck within 0")).failed == wave(".....#")
+}
+
+test "names and values are compared as they're spelled" {
+  recorded = traces.parse("bus 16 0x10 016 a A\nBUS 0*5")
+  expect judge(recorded, properties.parse("bus=16 -> BUS within 0")).failed == wave("#....")
+  expect judge(recorded, properties.parse("bus=A -> BUS within 0")).failed == wave("....#")
+}
