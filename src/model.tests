@@ -1,38 +1,70 @@
-// Compares the command's whole report with that of a model, which is written from SPEC.md and
-// README.md. It expands the runs, and keeps a list of open obligations from cycle to cycle.
-import server/scenarios { CommandResult, run_command }
+// Compares the command's whole report with that of a model, which is written from SPEC.md,
+// README.md and NOTES.md. It expands the runs, and keeps a list of open obligations from cycle to
+// cycle.
+import server/scenarios { CommandResult, run_command, write_file }
 import ./main
 
 table Level | text: Str {
   low       | "0"
   high      | "1"
   unknown   | "x"
+  floating  | "Z"
+}
+
+table State | text: Str {
+  zero      | "0"
+  one       | "1"
+  idle      | "IDLE"
+  wide      | "16'hbeef"
+}
+
+table Wire | text: Str {
+  a        | "a"
+  b        | "top/b[0]"
+  bus      | "bus"
+}
+
+table Condition | written: Str   | wire: Wire | value: Str {
+  a_high        | "a"            | :a         | "1"
+  a_low         | "!a"           | :a         | "0"
+  a_unknown     | "a=x"          | :a         | "x"
+  b_high        | "top/b[0]"     | :b         | "1"
+  b_low         | "!top/b[0]"    | :b         | "0"
+  bus_one       | "bus=1"        | :bus       | "1"
+  bus_wide      | "bus=16'hbeef" | :bus       | "16'hbeef"
 }
 
 type Length = Int where 1 <= it <= 4
-type Bound = Int where 0 <= it <= 7
-type Context = Int where 0 <= it <= 2
+type Bound = Int where 0 <= it <= 9
+type Context = Int where 0 <= it <= 4
 
-data Sample { a: Level, b: Level }
+data Sample { a: Level, b: Level, bus: State }
 
-// If `is_reversed`, b is the trigger and a is the response.
-data Promise { is_reversed: Bool, bound: Bound }
-
-fn Promise.names(self) -> (Str, Str) {
-  if @is_reversed { ("b", "a") } else { ("a", "b") }
+fn Sample.value(self, wire: Wire) -> Text {
+  match wire {
+    :a => @a.text
+    :b => @b.text
+    :bus => @bus.text
+  }
 }
 
-fn Promise.levels(self, sample: Sample) -> (Level, Level) {
-  if @is_reversed { (sample.b, sample.a) } else { (sample.a, sample.b) }
-}
+fn Sample.meets(self, condition: Condition) -> Bool { @value(condition.wire) == condition.value }
 
-fn Promise.written(self) -> Text { "{@names().0} -> {@names().1} within {@bound}" }
+// Where a property is given. They're listed in this order.
+type Source = first_file | second_file | command_line
+
+data Promise { is_named: Bool, trigger: Condition, response: Condition, bound: Bound, from: Source }
+
+fn Promise.written(self) -> Text {
+  name = if @is_named { "rule{@bound}: " } else { "" }
+  "{name}{@trigger.written} -> {@response.written} within {@bound}"
+}
 
 fn Promise.failed_triggers(self, samples: [Sample]) -> List<Int> {
   var open = List<Int>(), failed = List<Int>()
   for cycle, sample in samples {
-    if @levels(sample).0 is :high { open.push(cycle) }
-    if @levels(sample).1 is :high { open.clear() }
+    if sample.meets(@trigger) { open.push(cycle) }
+    if sample.meets(@response) { open.clear() }
     if open.first() == cycle - @bound { failed.push(open.remove(0)) }
   }
 
@@ -40,7 +72,7 @@ fn Promise.failed_triggers(self, samples: [Sample]) -> List<Int> {
 }
 
 fn Promise.summary(self, samples: [Sample]) -> Text {
-  count = samples.count(sample => @levels(sample).0 is :high)
+  count = samples.count(sample => sample.meets(@trigger))
   failed = @failed_triggers(samples).size
   triggers = count.with_noun("trigger")
   if failed > 0 {
@@ -50,68 +82,109 @@ fn Promise.summary(self, samples: [Sample]) -> Text {
   "PASS  {@written()}  ({if count == 0 { "never triggered" } else { triggers }})\n"
 }
 
-fn Promise.entry(self, samples: [Sample], t: Int, context: Int) -> Text {
+fn Promise.heading(self, samples: [Sample], t: Int) -> Text {
   deadline = t + @bound
-  var entry = "\nTrigger at cycle {t} failed at cycle {deadline}: {@written()}\n  "
-  if samples[t..].find_where(sample => @levels(sample).1 is :high) is some(wait) {
+  var heading = "\nTrigger at cycle {t} failed at cycle {deadline}: {@written()}\n  "
+  if samples[t..].find_where(sample => sample.meets(@response)) is some(wait) {
     delay = (wait - @bound).with_noun("cycle")
-    entry += "The next response is at cycle {t + wait}, {delay} after the deadline.\n"
+    heading += "The next response is at cycle {t + wait}, {delay} after the deadline.\n"
   } else if deadline < samples.size {
-    entry += "There's no response in the rest of the trace.\n"
+    heading += "There's no response in the rest of the trace.\n"
   } else {
-    entry += "There's no response, but the trace ends at cycle {samples.size - 1}, "
-    entry += "before the deadline.\n"
+    heading += "There's no response, but the trace ends at cycle {samples.size - 1}, "
+    heading += "before the deadline.\n"
   }
 
-  entry += "  cycle  {@names().0}  {@names().1}\n"
+  heading
+}
+
+// A column is as wide as its name, and as any value that its signal ever has.
+fn cell(samples: [Sample], wire: Wire, text: Str) -> Text {
+  var width = wire.text.size
+  for sample in samples { width = max(width, sample.value(wire).size) }
+  "  {text.pad_end(width)}"
+}
+
+fn Promise.excerpt(self, samples: [Sample], t: Int, shown: [Wire], context: Int) -> Text {
+  deadline = t + @bound
+  var wires: List<Wire> = [@trigger.wire]
+  wires.push_unique(@response.wire)
+  for wire in shown { wires.push_unique(wire) }
+
+  names = wires.map(wire => cell(samples, wire, wire.text)).join("")
+  var excerpt = "  cycle{names.trim_end()}\n"
   for cycle, sample in samples {
     if (cycle - t).abs() <= context or (cycle - deadline).abs() <= context {
-      (trigger, response) = @levels(sample)
-      entry += "  {"{cycle}".pad_start(5)}  {trigger.text}  {response.text}"
-      if cycle == t { entry += "  <- trigger" }
+      var row = "{cycle}".pad_start(7)
+      for wire in wires { row += cell(samples, wire, sample.value(wire)) }
+      if cycle == t { row += "  <- trigger" }
       if cycle == deadline {
-        entry += if cycle == t { " and deadline" } else { "  <- deadline" }
+        row += if cycle == t { " and deadline" } else { "  <- deadline" }
       }
 
-      entry += "\n"
-    } else if t < cycle < deadline and not entry.ends_with("...\n") {
-      entry += "    ...\n"
+      excerpt += "{row.trim_end()}\n"
+    } else if t < cycle < deadline and not excerpt.ends_with("...\n") {
+      excerpt += "    ...\n"
     }
   }
 
-  entry
+  excerpt
 }
 
-fn expected(samples: [Sample], promises: [Promise], context: Int) -> CommandResult {
+fn expected(samples: [Sample], given: [Promise], shown: [Wire], context: Int) -> CommandResult {
+  promises = given.sorted_by(promise => Int(promise.from))
   var stdout = "Checked {samples.size.with_noun("cycle")}.\n"
   for promise in promises { stdout += promise.summary(samples) }
 
   failed = promises.map(promise => promise.failed_triggers(samples))
   for t in 0..samples.size {
     for index, promise in promises {
-      if failed[index].has(t) { stdout += promise.entry(samples, t, context) }
+      if failed[index].has(t) {
+        stdout += promise.heading(samples, t) + promise.excerpt(samples, t, shown, context)
+      }
     }
   }
 
   CommandResult { exit_code: if failed.all(cycles => cycles.is_empty()) { 0 } else { 1 }, stdout }
 }
 
+// Writes the files of properties, and returns the arguments that give all the properties.
+fn property_arguments(promises: [Promise]) -> Text {
+  var arguments = ""
+  for source in Source.all.reversed() {
+    written = promises.filter(promise => promise.from == source).map(promise => promise.written())
+    if source is :command_line {
+      for text in written { arguments += " \"{text}\"" }
+    } else if not written.is_empty() {
+      write_file("./{source.name}", written.join("\n"))
+      arguments = " -f {source.name}{arguments}"
+    }
+  }
+
+  arguments
+}
+
 type Runs = List<(Sample, Length)> where 1 <= it.size <= 20
+type Promises = List<Promise> where 1 <= it.size <= 6
+type Wires = List<Wire> where it.size <= 4
 
 test "the whole report matches a cycle-by-cycle model" (
   runs: Runs,
-  first: Promise,
-  second: Promise,
-  context: Context,
+  promises: Promises,
+  shown: Wires,
+  context: Context?,
 ) with scenarios {
   var input = "", samples = List<Sample>()
   for (sample, length) in runs {
-    input += "a {sample.a.text}*{length}\nb {sample.b.text}*{length}\n"
+    for wire in Wire.all { input += "{wire.text} {sample.value(wire)}*{length}\n" }
     samples.grow_by(length, sample)
   }
 
+  var options = shown.map(wire => " -s '{wire.text}'").join("")
+  if context is some(cycles) { options += " -C {cycles}" }
+
   scenarios.run(main.main, autostart: false, () => {
-    expect run_command("- -C {context} '{first.written()}' '{second.written()}'", input: input)
-      == expected(samples, [first, second], context)
+    expect run_command("-{options}{property_arguments(promises)}", input: input)
+      == expected(samples, promises, shown, context else 2)
   })
 }
