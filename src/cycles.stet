@@ -27,6 +27,8 @@ pub fn CycleSet.end(self) -> Cycle {
     if @has(cycle) { 0 <= cycle < result }
   }
 
+  claim result == 0 or @has(result - 1)
+
   if @spans.last() is some(last) { last.end } else { 0 }
 }
 
@@ -77,5 +79,48 @@ pub fn CycleSet.first_from(self, from: Int) -> Cycle? {
   max(span.start, from)
 }
 
+// The number of the set's cycles that are before `limit`, counted one cycle at a time.
+pub spec fn CycleSet.count_before(self, limit: Int) -> Int {
+  range_list(0, limit).count(cycle => @has(cycle))
+}
+
+// Within a stretch that's all in the set, or all outside it, each cycle adds the same to the count.
+proof fn count_across(set: CycleSet, start: Int, end: Int, is_inside: Bool) {
+  require 0 <= start <= end
+  require every cycle in start..end { set.has(cycle) == is_inside }
+  decreases end - start
+  claim set.count_before(end) == set.count_before(start) + if is_inside { end - start } else { 0 }
+
+  if start < end { count_across(set, start, end - 1, is_inside) }
+}
+
+// The lengths of the first n spans add up to the count, anywhere in the gap that follows them.
+proof fn count_by_spans(set: CycleSet, n: Int, limit: Int) {
+  require 0 <= n <= set.spans.size and 0 <= limit
+  require n == 0 or set.spans[n - 1].end <= limit
+  require n == set.spans.size or limit <= set.spans[n].start
+  decreases n
+  claim set.count_before(limit) == set.spans[..n].sum(span => span.end - span.start)
+
+  if n == 0 {
+    count_across(set, 0, limit, false)
+  } else {
+    span = set.spans[n - 1]
+    count_by_spans(set, n - 1, span.start)
+    count_across(set, span.start, span.end, true)
+    count_across(set, span.end, limit, false)
+  }
+}
+
 // Returns the number of cycles in the set.
-pub fn CycleSet.count(self) -> Int { @spans.sum(span => span.end - span.start) }
+pub fn CycleSet.count(self) -> Int {
+  claim every limit: Cycle {
+    if @end() <= limit { result == @count_before(limit) }
+  } by {
+    if @end() <= limit { count_by_spans(self, @spans.size, limit) }
+  }
+
+  claim result >= 0 and (result > 0) == any cycle: Int { @has(cycle) }
+
+  @spans.sum(span => span.end - span.start)
+}

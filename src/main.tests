@@ -187,3 +187,18 @@ test "by default, an entry has two cycles of context, for every signal shown" wi
     }
   })
 }
+
+test "a large count has commas, and a cycle number has none" with scenarios {
+  with_tool(() => {
+    write_file("long", "req 1*1999999 0\ngnt 1*1998998 0*1001 1\n")
+    checked = run_command("long 'req -> gnt within 0' 'gnt -> req within 0' -C 0")
+    expect checked.stdout.lines()[..6] == [
+      "Checked 2,000,000 cycles.",
+      "FAIL  req -> gnt within 0  (1,001 of 1,999,999 triggers failed)",
+      "FAIL  gnt -> req within 0  (1 of 1,998,999 triggers failed)",
+      "",
+      "Trigger at cycle 1998998 failed at cycle 1998998: req -> gnt within 0",
+      "  The next response is at cycle 1999999, 1,001 cycles after the deadline.",
+    ]
+  })
+}

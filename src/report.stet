@@ -25,10 +25,31 @@ pub fn Report.new(
   Report { recorded, results, layouts }
 }
 
+// What the summary has to say of a property with this many triggers, and this many that failed.
+spec fn summary_line(property: [u8], triggers: Int, failures: Int) -> [u8] {
+  of_all = decimal_with_commas(triggers) + if triggers == 1 { " trigger" } else { " triggers" }
+  if failures > 0 {
+    "FAIL  " + property + "  (" + decimal_with_commas(failures) + " of " + of_all + " failed)"
+  } else if triggers > 0 {
+    "PASS  " + property + "  (" + of_all + ")"
+  } else {
+    "PASS  " + property + "  (never triggered)"
+  }
+}
+
 fn outcome(verdict: Verdict) -> Text {
+  // PASS or FAIL, and both counts, are what going through the trace a cycle at a time would give.
+  claim every recorded: Trace {
+    if verdict.is_true_of(recorded) {
+      triggers = verdicts.triggers_in(recorded, verdict.property)
+      failures = verdicts.failures_in(recorded, verdict.property)
+      result == summary_line("{verdict.property}", triggers, failures)
+    }
+  }
+
   triggers = verdict.trigger_count.with_noun("trigger")
   if verdict.is_violated() {
-    "FAIL  {verdict.property}  ({verdict.failed.count().with_commas()} of {triggers} failed)"
+    "FAIL  {verdict.property}  ({verdict.failure_count().with_commas()} of {triggers} failed)"
   } else if verdict.trigger_count == 0 {
     "PASS  {verdict.property}  (never triggered)"
   } else {

@@ -7,8 +7,29 @@ import ./traces { Trace }
 
 pub data Verdict { property: Property, trigger_count: Int, responses: CycleSet, failed: CycleSet }
 
-spec fn holds(recorded: Trace, condition: Condition, cycle: Int) -> Bool {
+pub spec fn holds(recorded: Trace, condition: Condition, cycle: Int) -> Bool {
   recorded.has_value(condition.signal, condition.value, cycle)
+}
+
+// The rule from SPEC.md, in terms of the trace itself.
+pub spec fn fails_at(recorded: Trace, property: Property, t: Int) -> Bool {
+  holds(recorded, property.trigger, t)
+    and every cycle in t..t + property.bound + 1 { not holds(recorded, property.response, cycle) }
+}
+
+pub spec fn triggers_in(recorded: Trace, property: Property) -> Int {
+  range_list(0, recorded.cycle_count).count(t => holds(recorded, property.trigger, t))
+}
+
+pub spec fn failures_in(recorded: Trace, property: Property) -> Int {
+  range_list(0, recorded.cycle_count).count(t => fails_at(recorded, property, t))
+}
+
+// All that the verdict says about its property is what the trace shows.
+pub spec fn Verdict.is_true_of(self, recorded: Trace) -> Bool {
+  @trigger_count == triggers_in(recorded, @property)
+    and (every t: Int { @failed.has(t) == fails_at(recorded, @property, t) })
+    and (every t: Int { @responses.has(t) == holds(recorded, @property.response, t) })
 }
 
 fn is_bit_value(value: Str) -> Bool { value is "0" | "1" | "x" | "X" | "z" | "Z" }
@@ -33,6 +54,7 @@ fn cycles_where(recorded: Trace, condition: Condition) -> CycleSet {
 
 pub fn judge(recorded: Trace, property: Property) -> Verdict {
   claim if succeeds { result.property == property }
+  claim if succeeds { result.is_true_of(recorded) }
 
   // A trigger at cycle t fails exactly when no response occurs in cycles t through t + bound.
   claim if succeeds {
@@ -72,4 +94,13 @@ pub fn Verdict.is_violated(self) -> Bool {
   claim result == any t: Int { @failed.has(t) }
 
   @failed.first_from(0) is not none
+}
+
+pub fn Verdict.failure_count(self) -> Int {
+  claim (result > 0) == @is_violated()
+  claim every recorded: Trace {
+    if @is_true_of(recorded) { result == failures_in(recorded, @property) }
+  }
+
+  @failed.count()
 }
