@@ -1,12 +1,14 @@
 // Words the report.
 import ./cycles { Cycle }
 import ./excerpts { Layout }
+import ./properties { Property }
 import ./traces { Trace }
-import ./verdicts { Verdict }
+import ./verdicts { Verdict, fails_at, holds }
 import ./violations { Queue, Violation }
 
 // There's one layout for each verdict.
 pub type Report { recorded: read Trace, results: [Verdict], layouts: List<Layout> }
+  claim every verdict in @results { verdict.is_true_of(@recorded) }
 
 // Each entry shows its property's own signals, and then those in `also_shown`.
 pub fn Report.new(
@@ -15,6 +17,8 @@ pub fn Report.new(
   also_shown: [Text],
   context: Cycle,
 ) -> Report {
+  proved require every verdict in results { verdict.is_true_of(recorded) }
+
   var layouts = List<Layout>()
   for verdict in results {
     var names: List<Text> = [verdict.property.trigger.signal, verdict.property.response.signal]
@@ -25,9 +29,13 @@ pub fn Report.new(
   Report { recorded, results, layouts }
 }
 
+spec fn counted(count: Int, noun: [u8]) -> [u8] {
+  decimal_with_commas(count) + " " + if count == 1 { noun } else { noun + "s" }
+}
+
 // What the summary has to say of a property with this many triggers, and this many that failed.
 spec fn summary_line(property: [u8], triggers: Int, failures: Int) -> [u8] {
-  of_all = decimal_with_commas(triggers) + if triggers == 1 { " trigger" } else { " triggers" }
+  of_all = counted(triggers, "trigger")
   if failures > 0 {
     "FAIL  " + property + "  (" + decimal_with_commas(failures) + " of " + of_all + " failed)"
   } else if triggers > 0 {
@@ -57,8 +65,47 @@ fn outcome(verdict: Verdict) -> Text {
   }
 }
 
+// The trace shows that this trigger failed, and its deadline is t + N.
+spec fn is_real(recorded: Trace, property: Property, violation: Violation) -> Bool {
+  fails_at(recorded, property, violation.trigger)
+    and violation.deadline == violation.trigger + property.bound
+}
+
+// There's no response from `start` up to, but not including, `end`.
+spec fn is_quiet(recorded: Trace, property: Property, start: Int, end: Int) -> Bool {
+  every cycle in start..end { not holds(recorded, property.response, cycle) }
+}
+
 // Says whether the response was late or never came, or whether it may have come after the trace.
 fn explanation(recorded: Trace, verdict: Verdict, violation: Violation) -> Text {
+  proved require verdict.is_true_of(recorded) and is_real(recorded, verdict.property, violation)
+
+  // If there's a response after the trigger, it names the first, which really is late.
+  claim every late in violation.trigger..recorded.cycle_count {
+    if holds(recorded, verdict.property.response, late)
+        and is_quiet(recorded, verdict.property, violation.trigger, late) {
+      late > violation.deadline
+        and result
+          == "The next response is at cycle "
+            + signed_decimal(late)
+            + ", "
+            + counted(late - violation.deadline, "cycle")
+            + " after the deadline."
+    }
+  }
+
+  // If there's none, it says so, and whether the trace reached the deadline.
+  claim if is_quiet(recorded, verdict.property, violation.trigger, recorded.cycle_count) {
+    if violation.deadline < recorded.cycle_count {
+      result == "There's no response in the rest of the trace."
+    } else {
+      result
+        == "There's no response, but the trace ends at cycle "
+          + signed_decimal(recorded.cycle_count - 1)
+          + ", before the deadline."
+    }
+  }
+
   last_cycle = recorded.cycle_count - 1
   if verdict.responses.first_from(violation.trigger) is some(late) {
     delay = (late - violation.deadline).with_noun("cycle")
@@ -71,6 +118,20 @@ fn explanation(recorded: Trace, verdict: Verdict, violation: Violation) -> Text 
 }
 
 fn heading(recorded: Trace, verdict: Verdict, violation: Violation) -> Text {
+  proved require verdict.is_true_of(recorded) and is_real(recorded, verdict.property, violation)
+
+  // It gives t + N as the failure cycle.
+  claim result
+    == "\nTrigger at cycle "
+      + signed_decimal(violation.trigger)
+      + " failed at cycle "
+      + signed_decimal(violation.trigger + verdict.property.bound)
+      + ": "
+      + "{verdict.property}"
+      + "\n  "
+      + explanation(recorded, verdict, violation)
+      + "\n"
+
   cycles = "Trigger at cycle {violation.trigger} failed at cycle {violation.deadline}"
   "\n{cycles}: {verdict.property}\n  {explanation(recorded, verdict, violation)}\n"
 }
