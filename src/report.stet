@@ -84,13 +84,9 @@ fn explanation(recorded: Trace, verdict: Verdict, violation: Violation) -> Text 
   claim every late in violation.trigger..recorded.cycle_count {
     if holds(recorded, verdict.property.response, late)
         and is_quiet(recorded, verdict.property, violation.trigger, late) {
+      delay = counted(late - violation.deadline, "cycle")
       late > violation.deadline
-        and result
-          == "The next response is at cycle "
-            + signed_decimal(late)
-            + ", "
-            + counted(late - violation.deadline, "cycle")
-            + " after the deadline."
+        and result == "The next response is at cycle {late}, " + delay + " after the deadline."
     }
   }
 
@@ -99,10 +95,8 @@ fn explanation(recorded: Trace, verdict: Verdict, violation: Violation) -> Text 
     if violation.deadline < recorded.cycle_count {
       result == "There's no response in the rest of the trace."
     } else {
-      result
-        == "There's no response, but the trace ends at cycle "
-          + signed_decimal(recorded.cycle_count - 1)
-          + ", before the deadline."
+      last = recorded.cycle_count - 1
+      result == "There's no response, but the trace ends at cycle {last}, before the deadline."
     }
   }
 
@@ -121,29 +115,63 @@ fn heading(recorded: Trace, verdict: Verdict, violation: Violation) -> Text {
   proved require verdict.is_true_of(recorded) and is_real(recorded, verdict.property, violation)
 
   // It gives t + N as the failure cycle.
+  spec t = violation.trigger
   claim result
-    == "\nTrigger at cycle "
-      + signed_decimal(violation.trigger)
-      + " failed at cycle "
-      + signed_decimal(violation.trigger + verdict.property.bound)
-      + ": "
-      + "{verdict.property}"
-      + "\n  "
-      + explanation(recorded, verdict, violation)
-      + "\n"
+    == "\nTrigger at cycle {t} failed at cycle {t + verdict.property.bound}: {verdict.property}\n"
+      + "  {explanation(recorded, verdict, violation)}\n"
 
   cycles = "Trigger at cycle {violation.trigger} failed at cycle {violation.deadline}"
   "\n{cycles}: {verdict.property}\n  {explanation(recorded, verdict, violation)}\n"
 }
 
+spec fn has_entry(index: Int, t: Int) -> Bool {
+  any Report.write_entry(_, done, _) returned _ { done.index == index and done.trigger == t }
+}
+
+fn Report.write_entry<E>(self, violation: Violation, add: fn([u8]) fails E) {
+  proved require 0 <= violation.index < @results.size
+  proved require is_real(@recorded, @results[violation.index].property, violation)
+
+  add(heading(@recorded, @results[violation.index], violation))
+  @layouts[violation.index].write(violation, add)
+}
+
 // Passes the report to `add`, a piece at a time.
 pub fn Report.write<E>(self, add: fn([u8]) fails E) {
+  // The entries are in order of trigger cycle and then of property, so none is repeated.
+  claim before Report.write_entry(_, next, _) {
+    every Report.write_entry(_, done, _) returned _ {
+      (done.trigger, done.index) < (next.trigger, next.index)
+    }
+  }
+
+  // Every trigger that failed in the trace gets an entry, unless the output stops.
+  claim if succeeds {
+    every index: Int, t: Int {
+      if 0 <= index < @results.size and fails_at(@recorded, @results[index].property, t) {
+        has_entry(index, t)
+      }
+    }
+  }
+
   add("Checked {@recorded.cycle_count.with_noun("cycle")}.\n")
   for verdict in @results { add("{outcome(verdict)}\n") }
 
   var queue = Queue(@results)
   while queue.pop() is some(violation) {
-    add(heading(@recorded, @results[violation.index], violation))
-    @layouts[violation.index].write(violation, add)
+    invariant queue.verdicts == @results
+    invariant every index: Int, t: Int {
+      if 0 <= index < @results.size and @results[index].failed.has(t) {
+        queue.has(index, t) or has_entry(index, t)
+      }
+    }
+
+    invariant every Report.write_entry(_, done, _) returned _ {
+      every index: Int, t: Int {
+        if queue.has(index, t) { (done.trigger, done.index) < (t, index) }
+      }
+    }
+
+    @write_entry(violation, add)
   }
 }

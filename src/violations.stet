@@ -7,7 +7,7 @@ import ./verdicts { Verdict }
 pub data Violation { index: Int, trigger: Cycle, deadline: Int }
 
 // For each verdict, `upcoming` has the earliest failed trigger that hasn't been listed yet.
-pub type Queue { verdicts: [Verdict], upcoming: List<Cycle?> }
+pub type Queue { pub readonly verdicts: [Verdict], upcoming: List<Cycle?> }
   claim @upcoming.size == @verdicts.size
   claim every index in 0..@verdicts.size {
     if @upcoming[index] is some(t) { @verdicts[index].failed.has(t) }
