@@ -9,6 +9,13 @@ import ./violations { Queue, Violation }
 // There's one layout for each verdict.
 pub type Report { recorded: read Trace, results: [Verdict], layouts: List<Layout> }
   claim every verdict in @results { verdict.is_true_of(@recorded) }
+  claim @layouts.size == @results.size
+  claim every index, layout in @layouts {
+    property = @results[index].property
+    identical(layout.recorded, @recorded)
+      and layout.shows(property.trigger.signal)
+      and layout.shows(property.response.signal)
+  }
 
 // Each entry shows its property's own signals, and then those in `also_shown`.
 pub fn Report.new(
@@ -18,6 +25,15 @@ pub fn Report.new(
   context: Cycle,
 ) -> Report {
   proved require every verdict in results { verdict.is_true_of(recorded) }
+  claim if succeeds {
+    identical(result.recorded, recorded) and result.results == results
+  }
+
+  claim if succeeds {
+    every layout in result.layouts {
+      layout.context == context and every name in also_shown { layout.shows(name) }
+    }
+  }
 
   var layouts = List<Layout>()
   for verdict in results {

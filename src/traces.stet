@@ -10,7 +10,16 @@ pub spec fn Trace.has_value(self, name: Str, value: Str, cycle: Int) -> Bool {
   @signals.get(name) is some(signal) and signal.has_value(value, cycle)
 }
 
+pub spec fn Trace.has_signal(self, name: Str) -> Bool { @signals.has(name) }
+
+pub spec fn Trace.is_signal(self, name: Str, signal: Signal) -> Bool {
+  @signals.get(name) == signal
+}
+
 pub fn Trace.signal(self, name: Str) -> read Signal {
+  claim succeeds == @has_signal(name)
+  claim if succeeds { @is_signal(name, result) }
+
   @signals.get(name) else fail Mistake { message: "the trace has no signal named \"{name}\"" }
 }
 
