@@ -32,9 +32,23 @@ pub spec fn Verdict.is_true_of(self, recorded: Trace) -> Bool {
     and (every t: Int { @responses.has(t) == holds(recorded, @property.response, t) })
 }
 
+spec fn is_always_bit(recorded: Trace, name: Str) -> Bool {
+  every value: Text, cycle: Int {
+    if recorded.has_value(name, value, cycle) { value is "0" | "1" | "x" | "z" | "X" | "Z" }
+  }
+}
+
+// The signal is in the trace, and if it's tested as a bit, it's one in every cycle.
+spec fn makes_sense(recorded: Trace, condition: Condition) -> Bool {
+  opaque
+  recorded.has_signal(condition.signal)
+    and (not condition.is_bit or is_always_bit(recorded, condition.signal))
+}
+
 fn is_bit_value(value: Str) -> Bool { value is "0" | "1" | "x" | "X" | "z" | "Z" }
 
 fn cycles_where(recorded: Trace, condition: Condition) -> CycleSet {
+  claim succeeds == makes_sense(recorded, condition)
   claim if succeeds {
     every cycle: Int { result.has(cycle) == holds(recorded, condition, cycle) }
   }
@@ -44,6 +58,7 @@ fn cycles_where(recorded: Trace, condition: Condition) -> CycleSet {
   // A bus that's tested as a bit would miss its triggers, and the property would seem to pass.
   if condition.is_bit and signal.runs.first_where(run => not is_bit_value(run.value)) is some(run) {
     name = condition.signal
+    prove recorded.has_value(name, run.value, run.start)
     fail Mistake {
       message: "{name} is {run.value} at cycle {run.start}, so it isn't a bit: write {name}=VALUE",
     }
@@ -53,6 +68,10 @@ fn cycles_where(recorded: Trace, condition: Condition) -> CycleSet {
 }
 
 pub fn judge(recorded: Trace, property: Property) -> Verdict {
+  // A property is refused for a missing signal, or a bus that's tested as a bit, and nothing else.
+  claim succeeds
+    == (makes_sense(recorded, property.trigger) and makes_sense(recorded, property.response))
+
   claim if succeeds { result.property == property }
   claim if succeeds { result.is_true_of(recorded) }
 
@@ -87,6 +106,11 @@ pub fn judge(recorded: Trace, property: Property) -> Verdict {
   triggers = cycles_where(recorded, property.trigger)
   responses = cycles_where(recorded, property.response)
   failed = checker.failed_triggers(triggers, responses, property.bound)
+
+  // Every trigger is inside the trace, so counting up to its end counts them all.
+  prove triggers.end() <= recorded.cycle_count
+  prove triggers.count_before(recorded.cycle_count) == triggers_in(recorded, property)
+
   Verdict { property, trigger_count: triggers.count(), responses, failed }
 }
 
