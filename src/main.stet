@@ -8,7 +8,7 @@ import ./properties { Property }
 import ./report { Report }
 import ./syntax { Mistake }
 import ./traces { Trace }
-import ./verdicts { Verdict }
+import ./verdicts { Verdict, fails_at }
 
 // Checks a signal trace for properties such as 'req -> gnt within 8', and reports each trigger that
 // got no response in time.
@@ -35,8 +35,9 @@ const report_lost = 3
 
 const pager_batch_bytes = 32 * 1024
 
-// Stops the command with this exit code and message.
+// Stops the command with this exit code and message, which can't be mistaken for a verdict.
 type Stop { exit_code: u8, message: Text }
+  claim @exit_code == 2 or @exit_code == 3
 
 fn refusal(source: Str, mistake: Mistake) -> Stop {
   line = if mistake.line_number is some(number) { ":{number}" } else { "" }
@@ -56,13 +57,30 @@ fn read_trace(file: cli.FileOrDash) -> Trace {
   traces.parse(read_text(file.path())) catch Mistake(e) { fail refusal("{file}", e) }
 }
 
+fn read_property_file(file: cli.File) -> List<Property> {
+  properties.parse_file(read_text(file.path())) catch Mistake(e) { fail refusal("{file}", e) }
+}
+
 fn read_properties(options: Options) -> List<Property> {
-  var all = List<Property>()
-  for file in options.files {
-    all += properties.parse_file(read_text(file.path())) catch Mistake(e) {
-      fail refusal("{file}", e)
+  claim if succeeds { not result.is_empty() }
+
+  // Every file is read, and no property from a file or from the command line is left out.
+  claim if succeeds {
+    every file in options.files {
+      any read_property_file(from) returned listed {
+        identical(from, file) and every property in listed { result.has(property) }
+      }
     }
   }
+
+  claim if succeeds {
+    every text in options.properties {
+      any properties.parse(from) returned property { from == text and result.has(property) }
+    }
+  }
+
+  var all = List<Property>()
+  for file in options.files { all += read_property_file(file) }
 
   for text in options.properties {
     all.push(properties.parse(text) catch e { fail refusal("'{text}'", e) })
@@ -93,7 +111,31 @@ fn page(findings: Report) {
   }
 }
 
+spec fn is_any_violated(recorded: Trace, wanted: [Property]) -> Bool {
+  any property in wanted {
+    any t: Int { fails_at(recorded, property, t) }
+  }
+}
+
 fn run(options: Options) -> u8 {
+  // The exit code is 1 if any trigger of any property failed in the trace, and 0 if none did.
+  claim if succeeds {
+    any read_properties(_) returned wanted {
+      any read_trace(_) returned recorded {
+        result == if is_any_violated(recorded, wanted) { 1 } else { 0 }
+      }
+    }
+  }
+
+  // The report is about that trace, and has a verdict for each property, in order.
+  claim before page(findings) {
+    (last read_trace returned recorded and identical(findings.recorded, recorded))
+      and (last read_properties returned wanted
+        and findings.results.map(verdict => verdict.property) == wanted)
+  }
+
+  claim if succeeds { page returned _ }
+
   wanted = read_properties(options)
   recorded = read_trace(options.trace_file)
   results = wanted.map(property => verdicts.judge(recorded, property) catch e {
@@ -109,6 +151,9 @@ fn run(options: Options) -> u8 {
 }
 
 fn main() -> u8 {
+  // Once the options are understood, 0 and 1 can only be the verdict.
+  claim result >= 2 or cli.read<Options> failed _ or any run(_) returned code { code == result }
+
   options = cli.read<Options>("monitor") catch e { return cli.report(e) }
   run(options) catch stop {
     io.report(stop.exit_code, "monitor: {system.unquoted_line(stop.message)}")

@@ -7,7 +7,11 @@ import ./verdicts { Verdict, fails_at, holds }
 import ./violations { Queue, Violation }
 
 // There's one layout for each verdict.
-pub type Report { recorded: read Trace, results: [Verdict], layouts: List<Layout> }
+pub type Report {
+  pub readonly recorded: read Trace,
+  pub readonly results: [Verdict],
+  layouts: List<Layout>,
+}
   claim every verdict in @results { verdict.is_true_of(@recorded) }
   claim @layouts.size == @results.size
   claim every index, layout in @layouts {
