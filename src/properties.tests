@@ -39,3 +39,25 @@ test "a bound that's out of range is refused" {
 }
 
 expect mistake_in(": a -> b within 3") == "expected a property's name, but found \"\""
+
+test "a name or a response that's malformed is refused" {
+  expect mistake_in("1st: a -> b within 3") == "expected a property's name, but found \"1st\""
+  expect mistake_in("p q: a -> b within 3") == "expected a property's name, but found \"p q\""
+  expect mistake_in("a -> b= within 3")
+    == "expected SIGNAL, !SIGNAL or SIGNAL=VALUE, but found \"b=\""
+}
+
+test "a long file gives every property, in order, even one that's repeated" {
+  written = List.filled_by(500, line => "a -> b within {line / 2}")
+  expect parse_file(written.join("  # a -> c within 1\r\n\n")).map(property => "{property}")
+    == written
+}
+
+test "a malformed line is refused wherever it is, and blank lines and comments are numbered" {
+  good = "a -> b within 1\n\n# A comment.\n"
+  count = each(0, 1, 100)
+  expect parse_file("{good.repeat(count)}a -> b\n{good}") fails Mistake {
+    line_number: 3 * count + 1,
+    ..,
+  }
+}

@@ -27,6 +27,14 @@ pub fn Signal.cycle_count(self) -> Cycle {
 // Makes the signal longer, by holding `value` for `count` more cycles.
 pub fn Signal.hold(edit self, take value: Text, count: Int) {
   require 1 <= count <= max_cycles - @cycle_count()
+  claim @cycle_count() == old @cycle_count() + count
+
+  // The new cycles have this value and no other, and the earlier ones keep theirs.
+  claim every other: Text, cycle: Int {
+    @has_value(other, cycle)
+      == ((old self).has_value(other, cycle)
+        or (other == old value and old @cycle_count() <= cycle < @cycle_count()))
+  }
 
   start = @cycle_count()
   if edit @runs.last() is some(last) and last.value == value {
@@ -39,6 +47,9 @@ pub fn Signal.hold(edit self, take value: Text, count: Int) {
 pub fn Signal.value_at(self, cycle: Int) -> Str {
   require 0 <= cycle < @cycle_count()
   claim @has_value(result, cycle)
+  claim every other: Text {
+    if @has_value(other, cycle) { other == result }
+  }
 
   @runs[@runs.partition_point(run => run.end <= cycle)].value
 }

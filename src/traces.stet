@@ -25,6 +25,16 @@ pub fn Trace.signal(self, name: Str) -> read Signal {
 
 // A run is VALUE*CYCLES, or just VALUE for one cycle.
 fn add_run(edit signal: Signal, run: Str) {
+  // A run that's accepted holds just the value that's written, for just that many cycles.
+  claim if succeeds {
+    (written, repeats) = run.cut('*')
+    Signal.hold.calls.size == 1
+      and any Signal.hold(_, held, cycles) returned _ {
+        held == written
+          and cycles == if repeats is some(number) { value_of_digits(number, 10) } else { 1 }
+      }
+  }
+
   (value, count_text) = run.cut('*')
   digits = count_text else "1"
   if not syntax.is_value(value) or digits.is_empty() or not digits.bytes.all(c => c.is_digit()) {

@@ -51,3 +51,48 @@ test "a signal can have the most cycles, and no more" {
   expect mistake_in("a 1*1000000000000000000 0") == too_long
   expect mistake_in("a 1*99999999999999999999999") == too_long
 }
+
+test "a signal of another length is refused, wherever it comes" {
+  expect mistake_in("a 1*3\nb 0\nc 0*3") == "b has 1 cycle, but a has 3"
+  expect mistake_in("a 1*3\nb 0*3\nc 0*3\nd 0*2") == "d has 2 cycles, but a has 3"
+  expect mistake_in("a 1*3\nb 0*3\na 1") == "b has 3 cycles, but a has 4"
+}
+
+test "a signal's length is limited across its lines" {
+  expect mistake_in("a 1*1000000000000000000\na 1")
+    == "2: a signal can't be longer than 1000000000000000000 cycles"
+}
+
+table Value | text: Str {
+  low       | "0"
+  high      | "1"
+  small     | "x"
+  large     | "X"
+  bus       | "-8'h1.f_f"
+}
+
+// What comes between two runs of a signal.
+table Separator | text: Str {
+  space         | " "
+  blanks        | " \t "
+  line          | "\nNAME "
+  windows       | "\r\n\r\n  NAME\t"
+  comment       | "# NAME 1*3\n # 0\nNAME "
+}
+
+type Count = Int where 1 <= it <= 12
+type Runs = List<(Value, Count, Separator)> where 1 <= it.size <= 30
+
+test "a trace reads back, however its runs are laid out" (runs: Runs) {
+  var lines = "NAME", expected = List<Text>()
+  for index, (value, count, separator) in runs {
+    lines += if index == 0 { " " } else { separator.text }
+    lines += if count == 1 { "{value.text}" } else { "{value.text}*{count}" }
+    expected.grow_by(count, value.text)
+  }
+
+  names = ["a", "A", "top/u$1.a[0]"]
+  parsed = parse(names.map(name => lines.replace("NAME", name)).join("\n"))
+  expect parsed.cycle_count == expected.size
+  for name in names { expect values(parsed, name) == expected.join(" ") }
+}
