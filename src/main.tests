@@ -202,3 +202,24 @@ test "a large count has commas, and a cycle number has none" with scenarios {
     ]
   })
 }
+
+test "a command line that can't be understood is refused, with no report" with scenarios {
+  options = each("-C -1", "-C two", "-C 1000000000000000001", "--shows state", "-s", "-f -")
+  with_tool(() => {
+    checked = run_command("bus 'gnt -> req within 1' {options}")
+    expect (checked.exit_code, checked.stdout) == (2, "")
+    expect checked.stderr.starts_with("monitor: ")
+  })
+}
+
+test "bytes that aren't UTF-8 pass in a comment, and are refused in a run" with scenarios {
+  with_tool(() => {
+    write_file("latin", concat(["a 1 # caf", [0xe9], "\n"]))
+    expect run_command("latin 'a -> a within 0'")
+      == CommandResult { stdout: "Checked 1 cycle.\nPASS  a -> a within 0  (1 trigger)\n" }
+
+    write_file("latin", concat(["a 1", [0xe9], "\n"]))
+    expect run_command("latin 'a -> a within 0'")
+      == refused("latin:1: expected a run such as 1 or 0*20, but found \"1\u{fffd}\"")
+  })
+}
