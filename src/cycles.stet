@@ -102,6 +102,7 @@ proof fn count_by_spans(set: CycleSet, n: Int, limit: Int) {
   decreases n
   claim set.count_before(limit) == set.spans[..n].sum(span => span.end - span.start)
 
+  // Count up to the last of those spans, then across it, and then across the gap after it.
   if n == 0 {
     count_across(set, 0, limit, false)
   } else {

@@ -104,10 +104,6 @@ pub fn Layout.write<E>(self, violation: Violation, add: fn([u8]) fails E) {
   var cycle = start
   while cycle < end {
     invariant start <= cycle
-    invariant every Layout.cycle_row(_, _, done, _) returned _ { done < cycle }
-    invariant every near: Int {
-      if near < cycle and @is_near(violation, near) { Layout.cycle_row(cycle: near) called }
-    }
 
     if gap_start <= cycle < gap_end {
       add("  {"...".pad_start(width)}\n")

@@ -31,6 +31,7 @@ pub fn failed_triggers(triggers: CycleSet, responses: CycleSet, bound: Cycle) ->
 
   var failed = CycleSet()
   for t in 0..triggers.end() {
+    // Every cycle before t has been judged by the rule, and no other.
     invariant failed.end() <= t
     invariant every earlier: Int {
       failed.has(earlier) == (earlier < t and is_violated(triggers, responses, bound, earlier))

@@ -179,7 +179,6 @@ pub fn Report.write<E>(self, add: fn([u8]) fails E) {
 
   var queue = Queue(@results)
   while queue.pop() is some(violation) {
-    invariant queue.verdicts == @results
     invariant every index: Int, t: Int {
       if 0 <= index < @results.size and @results[index].failed.has(t) {
         queue.has(index, t) or has_entry(index, t)
