@@ -136,6 +136,11 @@ fn run(options: Options) -> u8 {
 
   claim if succeeds { page returned _ }
 
+  // The options are passed on whole.
+  claim before read_properties(given) { identical(given, options) }
+  claim before read_trace(file) { identical(file, options.trace_file) }
+  claim before page(findings) { findings.shows(options.show, options.context) }
+
   wanted = read_properties(options)
   recorded = read_trace(options.trace_file)
   results = wanted.map(property => verdicts.judge(recorded, property) catch e {

@@ -21,6 +21,13 @@ pub type Report {
       and layout.shows(property.response.signal)
   }
 
+// Every property's tables have these signals, and this many cycles of context.
+pub spec fn Report.shows(self, names: [Text], context: Int) -> Bool {
+  every layout in @layouts {
+    layout.context == context and every name in names { layout.shows(name) }
+  }
+}
+
 // Each entry shows its property's own signals, and then those in `also_shown`.
 pub fn Report.new(
   recorded: Trace,
@@ -33,11 +40,7 @@ pub fn Report.new(
     identical(result.recorded, recorded) and result.results == results
   }
 
-  claim if succeeds {
-    every layout in result.layouts {
-      layout.context == context and every name in also_shown { layout.shows(name) }
-    }
-  }
+  claim if succeeds { result.shows(also_shown, context) }
 
   var layouts = List<Layout>()
   for verdict in results {
@@ -158,6 +161,11 @@ fn Report.write_entry<E>(self, violation: Violation, add: fn([u8]) fails E) {
 
 // Passes the report to `add`, a piece at a time.
 pub fn Report.write<E>(self, add: fn([u8]) fails E) {
+  // Every property has one line in the summary.
+  claim if succeeds {
+    outcome.calls.size == @results.size and every verdict in @results { outcome(verdict) called }
+  }
+
   // The entries are in order of trigger cycle and then of property, so none is repeated.
   claim before Report.write_entry(_, next, _) {
     every Report.write_entry(_, done, _) returned _ {
