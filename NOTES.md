@@ -26,6 +26,7 @@
   ASCII letters, digits and `_ . - '`. Case matters in both.
 - A trace with no signals, a run of 0 cycles, a file with no properties, and a command with no
   properties are all refused.
-- Lines end with LF or CR LF. A file with a CR in the middle of a line is refused, even in a comment.
+- Lines end with LF or CR LF. A file with a CR in the middle of a line is refused, even if it's
+  in a comment.
 - Quitting the pager early leaves the exit code as the verdict. A closed pipe, as with `| head`, ends
   the command with 141.
