@@ -35,9 +35,7 @@ pub fn Layout.new(recorded: Trace, names: [Text], context: Cycle) -> Layout {
   for name in names {
     if columns.any(column => column.name == name) { continue }
     signal = recorded.signal(name)
-    var width = name.size
-    for run in signal.runs { width = max(width, run.value.size) }
-    columns.push(Column { name, signal, width })
+    columns.push(Column { name, signal, width: max(name.size, signal.width) })
   }
 
   Layout { recorded, columns, context }

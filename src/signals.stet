@@ -4,7 +4,8 @@ import ./cycles { Cycle, CycleSet, max_cycles }
 // The signal has this value from `start` up to, but not including, `end`.
 pub data Run { start: Cycle, end: Cycle, value: Text }
 
-pub type Signal { pub readonly runs: List<Run> }
+// `width` is the size of its longest value.
+pub type Signal { pub readonly runs: List<Run>, pub readonly width: Size }
   // The runs follow each other from cycle 0, with no gaps and no overlaps.
   claim every run in @runs { run.start < run.end }
   claim every i, run in @runs {
@@ -14,7 +15,7 @@ pub type Signal { pub readonly runs: List<Run> }
     every i in 0..j { @runs[i].end <= @runs[j].start }
   }
 
-pub fn Signal.new() -> Signal { Signal { runs: [] } }
+pub fn Signal.new() -> Signal { Signal { runs: [], width: 0 } }
 
 pub spec fn Signal.has_value(self, value: Str, cycle: Int) -> Bool {
   any run in @runs { run.start <= cycle < run.end and run.value == value }
@@ -37,6 +38,7 @@ pub fn Signal.hold(edit self, take value: Text, count: Int) {
   }
 
   start = @cycle_count()
+  @width = max(@width, value.size)
   if edit @runs.last() is some(last) and last.value == value {
     last.end = start + count
   } else {

@@ -11,6 +11,7 @@ test "runs give the same values as a list with one for each cycle" (runs: List<(
   }
 
   expect signal.cycle_count() == levels.size
+  expect signal.width == (levels.map(level => level.name.size).max() else 0)
   for cycle, level in levels { expect signal.value_at(cycle) == level.name }
   expect signal.cycles_with("high")
     == wave(levels.map(level => if level is :high { "#" } else { "." }).join(""))
