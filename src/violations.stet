@@ -1,23 +1,31 @@
 // Lists the failed triggers of all the properties in order. They're made one at a time, since a
 // single run of a trace can hold more of them than would fit in memory.
+import sorted { SortedMap }
 import ./cycles { Cycle }
 import ./verdicts { Verdict }
 
 // One failed trigger. `index` is its property's position among the verdicts.
 pub data Violation { index: Int, trigger: Cycle, deadline: Int }
 
+// A failed trigger's cycle and its property's position, which is the order that they're listed in.
+type Place = (Cycle, Int)
+
 // For each verdict, `upcoming` has the earliest failed trigger that hasn't been listed yet.
-pub type Queue { pub readonly verdicts: [Verdict], upcoming: List<Cycle?> }
-  claim @upcoming.size == @verdicts.size
-  claim every index in 0..@verdicts.size {
-    if @upcoming[index] is some(t) { @verdicts[index].failed.has(t) }
+pub type Queue { pub readonly verdicts: [Verdict], upcoming: SortedMap<Place, ()> }
+  claim @upcoming.is_valid()
+  claim every t: Cycle, index: Int {
+    if @upcoming.has((t, index)) {
+      0 <= index < @verdicts.size and @verdicts[index].failed.has(t)
+    }
+  }
+  claim every t: Cycle, other: Cycle, index: Int {
+    if @upcoming.has((t, index)) and @upcoming.has((other, index)) { t == other }
   }
 
 pub spec fn Queue.has(self, index: Int, t: Int) -> Bool {
   0 <= index < @verdicts.size
     and @verdicts[index].failed.has(t)
-    and @upcoming[index] is some(earliest)
-    and earliest <= t
+    and any earliest: Cycle { @upcoming.has((earliest, index)) and earliest <= t }
 }
 
 pub fn Queue.new(verdicts: [Verdict]) -> Queue {
@@ -27,26 +35,17 @@ pub fn Queue.new(verdicts: [Verdict]) -> Queue {
     result.has(index, t) == (0 <= index < verdicts.size and verdicts[index].failed.has(t))
   }
 
-  Queue { verdicts, upcoming: verdicts.map(verdict => verdict.failed.first_from(0)) }
-}
-
-// Returns the position of the first of the earliest cycles, if there are any.
-fn find_earliest(upcoming: [Cycle?]) -> Int? {
-  claim if result is some(best) { 0 <= best < upcoming.size and upcoming[best] is not none }
-  claim every index in 0..upcoming.size {
-    if upcoming[index] is some(t) {
-      result is some(best) and upcoming[best] is some(earliest) and (earliest, best) <= (t, index)
+  var upcoming = SortedMap<Place, ()>()
+  for index, verdict in verdicts {
+    invariant upcoming.is_valid()
+    invariant every t: Cycle, at: Int {
+      upcoming.has((t, at)) == (0 <= at < index and verdicts[at].failed.first_from(0) == t)
     }
+
+    if verdict.failed.first_from(0) is some(first) { _ = upcoming.put((first, index), ()) }
   }
 
-  var best: (Cycle, Int)? = none
-  for index, next in upcoming {
-    invariant if best is some((earliest, at)) { 0 <= at < index and upcoming[at] == earliest }
-
-    if next is some(t) and (best is not some((earliest, _)) or t < earliest) { best = (t, index) }
-  }
-
-  best?.1
+  Queue { verdicts, upcoming }
 }
 
 // Removes the earliest failed trigger. Those in one cycle come in the order of their properties.
@@ -73,9 +72,15 @@ pub fn Queue.pop(edit self) -> Violation? {
     first.deadline == first.trigger + @verdicts[first.index].property.bound
   }
 
-  index = try find_earliest(@upcoming)
-  trigger = @upcoming[index] else panic("the earliest has a cycle")
+  (trigger, index) = (try @upcoming.pop_first()).key
+  prove (old self).upcoming.has((trigger, index))
+  prove not @upcoming.has((trigger, index))
+  prove every t: Cycle, at: Int {
+    @upcoming.has((t, at)) == ((old self).upcoming.has((t, at)) and (t, at) != (trigger, index))
+  }
+
+  prove every t: Cycle { not @upcoming.has((t, index)) }
   verdict = @verdicts[index]
-  @upcoming[index] = verdict.failed.first_from(trigger + 1)
+  if verdict.failed.first_from(trigger + 1) is some(next) { _ = @upcoming.put((next, index), ()) }
   Violation { index, trigger, deadline: trigger + verdict.property.bound }
 }
