@@ -8,7 +8,7 @@ import ./properties { Property }
 import ./report { Report }
 import ./syntax { Mistake }
 import ./traces { Trace }
-import ./verdicts { Verdict, fails_at }
+import ./verdicts { Judge, Verdict, fails_at }
 
 // Checks a signal trace for properties such as 'req -> gnt within 8', and reports each trigger that
 // got no response in time.
@@ -143,9 +143,9 @@ fn run(options: Options) -> u8 {
 
   wanted = read_properties(options)
   recorded = read_trace(options.trace_file)
-  results = wanted.map(property => verdicts.judge(recorded, property) catch e {
-    fail refusal("'{property}'", e)
-  })
+  var judge = Judge(recorded)
+  results =
+    wanted.map(property => judge.verdict(property) catch e { fail refusal("'{property}'", e) })
 
   findings = Report(recorded, results, options.show, options.context) catch e {
     fail refusal("--show", e)

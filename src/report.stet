@@ -124,7 +124,7 @@ fn explanation(recorded: Trace, verdict: Verdict, violation: Violation) -> Text 
   }
 
   last_cycle = recorded.cycle_count - 1
-  if verdict.responses.first_from(violation.trigger) is some(late) {
+  if verdict.responses.value.first_from(violation.trigger) is some(late) {
     delay = (late - violation.deadline).with_noun("cycle")
     "The next response is at cycle {late}, {delay} after the deadline."
   } else if last_cycle < violation.deadline {

@@ -5,7 +5,12 @@ import ./properties { Condition, Property }
 import ./syntax { Mistake }
 import ./traces { Trace }
 
-pub data Verdict { property: Property, trigger_count: Int, responses: CycleSet, failed: CycleSet }
+pub data Verdict {
+  property: Property,
+  trigger_count: Int,
+  responses: Frozen<CycleSet>,  // Properties with the same response share this.
+  failed: CycleSet,
+}
 
 pub spec fn holds(recorded: Trace, condition: Condition, cycle: Int) -> Bool {
   recorded.has_value(condition.signal, condition.value, cycle)
@@ -29,7 +34,9 @@ pub spec fn failures_in(recorded: Trace, property: Property) -> Int {
 pub spec fn Verdict.is_true_of(self, recorded: Trace) -> Bool {
   @trigger_count == triggers_in(recorded, @property)
     and (every t: Int { @failed.has(t) == fails_at(recorded, @property, t) })
-    and (every t: Int { @responses.has(t) == holds(recorded, @property.response, t) })
+    and (every t: Int {
+      @responses.value.has(t) == holds(recorded, @property.response, t)
+    })
 }
 
 spec fn is_always_bit(recorded: Trace, name: Str) -> Bool {
@@ -67,20 +74,51 @@ fn cycles_where(recorded: Trace, condition: Condition) -> CycleSet {
   signal.cycles_with(condition.value)
 }
 
-pub fn judge(recorded: Trace, property: Property) -> Verdict {
+// Judges properties against one trace. It looks for each condition once, however many use it.
+pub type Judge { pub readonly recorded: read Trace, found: Map<Condition, Frozen<CycleSet>> }
+  claim every condition, cycles in @found {
+    makes_sense(@recorded, condition) and every cycle: Int {
+      cycles.value.has(cycle) == holds(@recorded, condition, cycle)
+    }
+  }
+
+pub fn Judge.new(recorded: Trace) -> Judge {
+  claim identical(result.recorded, recorded)
+
+  Judge { recorded, found: Map() }
+}
+
+fn Judge.cycles(edit self, condition: Condition) -> Frozen<CycleSet> {
+  claim identical(@recorded, old @recorded)
+  claim succeeds == makes_sense(@recorded, condition)
+  claim if succeeds {
+    every cycle: Int {
+      result.value.has(cycle) == holds(@recorded, condition, cycle)
+    }
+  }
+
+  if @found.get(condition) is some(known) { return known }
+  cycles = Frozen.of(cycles_where(@recorded, condition))
+  @found[condition] = cycles
+  cycles
+}
+
+pub fn Judge.verdict(edit self, property: Property) -> Verdict {
+  claim identical(@recorded, old @recorded)
+
   // A property is refused for a missing signal, or a bus that's tested as a bit, and nothing else.
   claim succeeds
-    == (makes_sense(recorded, property.trigger) and makes_sense(recorded, property.response))
+    == (makes_sense(@recorded, property.trigger) and makes_sense(@recorded, property.response))
 
   claim if succeeds { result.property == property }
-  claim if succeeds { result.is_true_of(recorded) }
+  claim if succeeds { result.is_true_of(@recorded) }
 
   // A trigger at cycle t fails exactly when no response occurs in cycles t through t + bound.
   claim if succeeds {
     every t: Int {
       result.failed.has(t)
-        == (holds(recorded, property.trigger, t) and every cycle in t..t + property.bound + 1 {
-          not holds(recorded, property.response, cycle)
+        == (holds(@recorded, property.trigger, t) and every cycle in t..t + property.bound + 1 {
+          not holds(@recorded, property.response, cycle)
         })
     }
   }
@@ -88,9 +126,9 @@ pub fn judge(recorded: Trace, property: Property) -> Verdict {
   // A trigger that passes has a response of its own, which is neither too early nor too late.
   claim if succeeds {
     every t: Int {
-      if holds(recorded, property.trigger, t) and not result.failed.has(t) {
+      if holds(@recorded, property.trigger, t) and not result.failed.has(t) {
         any cycle: Int {
-          holds(recorded, property.response, cycle) and 0 <= cycle - t <= property.bound
+          holds(@recorded, property.response, cycle) and 0 <= cycle - t <= property.bound
         }
       }
     }
@@ -99,18 +137,18 @@ pub fn judge(recorded: Trace, property: Property) -> Verdict {
   // Nothing is reported at a cycle that isn't in the trace.
   claim if succeeds {
     every t: Int {
-      if result.failed.has(t) { 0 <= t < recorded.cycle_count }
+      if result.failed.has(t) { 0 <= t < @recorded.cycle_count }
     }
   }
 
-  triggers = cycles_where(recorded, property.trigger)
-  responses = cycles_where(recorded, property.response)
-  failed = checker.failed_triggers(triggers, responses, property.bound)
+  triggers = @cycles(property.trigger)
+  responses = @cycles(property.response)
+  failed = checker.failed_triggers(triggers.value, responses.value, property.bound)
 
   // Every trigger is inside the trace, so counting up to its end counts them all.
-  prove triggers.end() <= recorded.cycle_count
+  prove triggers.value.end() <= @recorded.cycle_count
 
-  Verdict { property, trigger_count: triggers.count(), responses, failed }
+  Verdict { property, trigger_count: triggers.value.count(), responses, failed }
 }
 
 pub fn Verdict.is_violated(self) -> Bool {

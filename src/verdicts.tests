@@ -1,5 +1,10 @@
 import ./waves { wave }
 
+fn judge(recorded: Trace, property: Property) -> Verdict {
+  var fresh = Judge(recorded)
+  fresh.verdict(property)
+}
+
 fn verdict(property: Str) -> Verdict {
   recorded = traces.parse("""
     req    1 0 x 1 0 0
@@ -53,4 +58,13 @@ test "names and values are compared as they're spelled" {
   recorded = traces.parse("bus 16 0x10 016 a A\nBUS 0*5")
   expect judge(recorded, properties.parse("bus=16 -> BUS within 0")).failed == wave("#....")
   expect judge(recorded, properties.parse("bus=A -> BUS within 0")).failed == wave("....#")
+}
+
+test "a verdict doesn't depend on the properties that were judged before it" {
+  recorded = traces.parse("bus 1 2 1 0\nbit 0 1 0 0")
+  var reused = Judge(recorded)
+  expect reused.verdict(properties.parse("bus=1 -> bit within 1")).failed == wave("..#.")
+  expect reused.verdict(properties.parse("bus=1 -> !bit within 0")).failed == wave("....")
+  expect reused.verdict(properties.parse("bit -> bus=1 within 0")).failed == wave(".#..")
+  expect reused.verdict(properties.parse("bus -> bit within 1")) fails Mistake { .. }
 }
