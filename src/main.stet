@@ -8,7 +8,7 @@ import ./properties { Property }
 import ./report { Report }
 import ./syntax { Mistake }
 import ./traces { Trace }
-import ./verdicts { Judge, Verdict, fails_at }
+import ./verdicts { Judge, Verdict, fails_at, makes_sense }
 
 // Checks a signal trace for properties such as 'req -> gnt within 8', and reports each trigger that
 // got no response in time.
@@ -46,6 +46,10 @@ fn refusal(source: Str, mistake: Mistake) -> Stop {
 
 // Reads standard input if there's no path. Bytes that aren't UTF-8 can only pass in a comment.
 fn read_text(path: Path?) -> Text {
+  claim if succeeds {
+    any io.Reader.read_all(_, _) returned whole { result == whole.utf8_lossy() }
+  }
+
   bytes = io.reader_or_stdin(path).read_all() catch e {
     fail Stop { exit_code: bad_input, message: "{e.unquoted()}" }
   }
@@ -54,10 +58,16 @@ fn read_text(path: Path?) -> Text {
 }
 
 fn read_trace(file: cli.FileOrDash) -> Trace {
+  // All that was read is parsed.
+  claim before traces.parse(text) { last read_text returned whole and text == whole }
+
   traces.parse(read_text(file.path())) catch Mistake(e) { fail refusal("{file}", e) }
 }
 
 fn read_property_file(file: cli.File) -> List<Property> {
+  // All that was read is parsed.
+  claim before properties.parse_file(text) { last read_text returned whole and text == whole }
+
   properties.parse_file(read_text(file.path())) catch Mistake(e) { fail refusal("{file}", e) }
 }
 
@@ -91,6 +101,20 @@ fn read_properties(options: Options) -> List<Property> {
   }
 
   all
+}
+
+fn judge_all(recorded: Trace, wanted: [Property]) -> List<Verdict> {
+  claim succeeds == every property in wanted {
+    makes_sense(recorded, property.trigger) and makes_sense(recorded, property.response)
+  }
+
+  claim if succeeds {
+    result.map(verdict => verdict.property) == wanted
+      and every verdict in result { verdict.is_true_of(recorded) }
+  }
+
+  var judge = Judge(recorded)
+  wanted.map(property => judge.verdict(property) catch e { fail refusal("'{property}'", e) })
 }
 
 // The report is written only as fast as the pager reads it, and quitting the pager stops it.
@@ -136,6 +160,15 @@ fn run(options: Options) -> u8 {
 
   claim if succeeds { page returned _ }
 
+  // It has no reason of its own to stop without a verdict.
+  claim if fails {
+    read_properties failed _
+      or read_trace failed _
+      or judge_all failed _
+      or Report.new failed _
+      or page failed _
+  }
+
   // The options are passed on whole.
   claim before read_properties(given) { identical(given, options) }
   claim before read_trace(file) { identical(file, options.trace_file) }
@@ -143,10 +176,7 @@ fn run(options: Options) -> u8 {
 
   wanted = read_properties(options)
   recorded = read_trace(options.trace_file)
-  var judge = Judge(recorded)
-  results =
-    wanted.map(property => judge.verdict(property) catch e { fail refusal("'{property}'", e) })
-
+  results = judge_all(recorded, wanted)
   findings = Report(recorded, results, options.show, options.context) catch e {
     fail refusal("--show", e)
   }

@@ -42,6 +42,14 @@ pub fn Report.new(
 
   claim if succeeds { result.shows(also_shown, context) }
 
+  // It only fails if a signal that it has to show is missing.
+  claim if fails {
+    (any name in also_shown { not recorded.has_signal(name) }) or any verdict in results {
+      not recorded.has_signal(verdict.property.trigger.signal)
+        or not recorded.has_signal(verdict.property.response.signal)
+    }
+  }
+
   var layouts = List<Layout>()
   for verdict in results {
     var names: List<Text> = [verdict.property.trigger.signal, verdict.property.response.signal]

@@ -46,7 +46,7 @@ spec fn is_always_bit(recorded: Trace, name: Str) -> Bool {
 }
 
 // The signal is in the trace, and if it's tested as a bit, it's one in every cycle.
-spec fn makes_sense(recorded: Trace, condition: Condition) -> Bool {
+pub spec fn makes_sense(recorded: Trace, condition: Condition) -> Bool {
   opaque
   recorded.has_signal(condition.signal)
     and (not condition.is_bit or is_always_bit(recorded, condition.signal))
