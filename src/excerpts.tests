@@ -44,3 +44,14 @@ test "with a bound of 0, the trigger and the deadline share a row" {
           1  1  0       <- trigger and deadline
     """
 }
+
+test "a long name and a wide bus's value are shown whole" {
+  name = "{"top/u0/".repeat(40)}data"
+  value = "2048'h{"0123456789abcdef".repeat(32)}"
+  recorded = traces.parse("{name} {value}\nb 1")
+  var drawn = ""
+  layout = Layout(recorded, [name, "b"], 0)
+  layout.write(Violation { index: 0, trigger: 0, deadline: 1 }, row => drawn.add(row.utf8_lossy()))
+  expect drawn.lines()
+    == ["  cycle  {name.pad_end(value.size)}  b", "      0  {value}  1  <- trigger"]
+}
