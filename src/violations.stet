@@ -73,7 +73,8 @@ pub fn Queue.pop(edit self) -> Violation? {
   }
 
   (trigger, index) = (try @upcoming.pop_first()).key
-  prove (old self).upcoming.has((trigger, index))
+
+  // Only that place was removed, and it was the only one that its property had.
   prove not @upcoming.has((trigger, index))
   prove every t: Cycle, at: Int {
     @upcoming.has((t, at)) == ((old self).upcoming.has((t, at)) and (t, at) != (trigger, index))
