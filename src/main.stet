@@ -60,6 +60,7 @@ fn read_text(path: Path?) -> Text {
 fn read_trace(file: cli.FileOrDash) -> Trace {
   // All that was read is parsed.
   claim before traces.parse(text) { last read_text returned whole and text == whole }
+  claim if fails { read_text failed _ or traces.parse failed _ }
 
   traces.parse(read_text(file.path())) catch Mistake(e) { fail refusal("{file}", e) }
 }
@@ -67,12 +68,18 @@ fn read_trace(file: cli.FileOrDash) -> Trace {
 fn read_property_file(file: cli.File) -> List<Property> {
   // All that was read is parsed.
   claim before properties.parse_file(text) { last read_text returned whole and text == whole }
+  claim if fails { read_text failed _ or properties.parse_file failed _ }
 
   properties.parse_file(read_text(file.path())) catch Mistake(e) { fail refusal("{file}", e) }
 }
 
 fn read_properties(options: Options) -> List<Property> {
   claim if succeeds { not result.is_empty() }
+  claim if fails {
+    read_property_file failed _
+      or properties.parse failed _
+      or (options.files.is_empty() and options.properties.is_empty())
+  }
 
   // Every file is read, and no property from a file or from the command line is left out.
   claim if succeeds {
