@@ -7,6 +7,19 @@
   report says that the trace ended first. The other reading would call it undecided, and let it pass.
 - **Is a trigger that stays true for five cycles one trigger or five?** Five, since SPEC.md judges
   "a trigger at cycle t". The other reading would count only the rising edge.
+- **Should a property that never triggers pass?** It does, with exit code 0, since `state=ERROR`
+  may rightly never happen. But so do `state=RUNN` for `RUN`, `req=1'b1` for `1`, `req=x` for `X`,
+  and a `req` that's `x` throughout. Only the summary's "never triggered" shows it. The alternative
+  is to fail such a property, always or by an option.
+- **Should a name be allowed a bit range, as in `addr[3:0]`?** It's refused, since a colon ends a
+  property's name, so such signals have to be renamed. In a property, the message can quote just a
+  piece of it, such as `0]=1`. The alternative is to allow a colon inside brackets.
+- **Should a file have to end with a newline?** It needn't. But if `cat` joins such a file to
+  another, two lines become one, which can hide a violation: `state IDLE REQ` and `state IDLE` give
+  the value `REQstate`, and a last comment swallows the next file's first property. A joined trace
+  of several signals is nearly always refused for their lengths. Requiring the newline would expose
+  such a file when it's checked alone, and one that was cut short, but would refuse some that were
+  written by hand. Nothing can tell once they're joined.
 
 ## Rules that must always hold
 1. A trigger at cycle t is reported exactly when no response occurs in cycles t through t+N.
@@ -20,7 +33,6 @@
 ## Other rules
 - Entries with the same trigger cycle are in the order of their properties. Properties from files
   come before those on the command line.
-- A property that never triggers passes, and its summary says "never triggered".
 - `req` and `!req` are refused for a signal that has any value but 0, 1, x or z (in either case).
 - A name has ASCII letters, digits and `_ . / $ [ ]`, and doesn't begin with a digit. A value has
   ASCII letters, digits and `_ . - '`. Case matters in both.
