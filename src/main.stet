@@ -8,7 +8,7 @@ import ./properties { Property }
 import ./report { Report }
 import ./syntax { Mistake }
 import ./traces { Trace }
-import ./verdicts { Judge, Verdict, fails_at, makes_sense }
+import ./verdicts { Judge, Verdict, fails_at, holds, is_triggered, makes_sense }
 
 // Checks a signal trace for properties such as 'req -> gnt within 8', and reports each trigger that
 // got no response in time.
@@ -18,6 +18,7 @@ data Options {
   files: List<cli.File>,       // check the properties in this file too, one on each line
   show: List<Text>,            // show this signal's values in every entry too
   context: Cycle = 2,          // cycles to show each side of a trigger and of its deadline
+  must_trigger: Bool,          // fail any property whose trigger is true in no cycle
 }
 
 Options is cli.Cli {
@@ -148,12 +149,39 @@ spec fn is_any_violated(recorded: Trace, wanted: [Property]) -> Bool {
   }
 }
 
+spec fn is_any_untriggered(recorded: Trace, wanted: [Property]) -> Bool {
+  any property in wanted { not is_triggered(recorded, property) }
+}
+
+// The property checked something, and each of its triggers has a response in its own window.
+spec fn is_shown_to_hold(recorded: Trace, property: Property) -> Bool {
+  (any t in 0..recorded.cycle_count { holds(recorded, property.trigger, t) }) and every t: Int {
+    if holds(recorded, property.trigger, t) {
+      any cycle: Int {
+        holds(recorded, property.response, cycle) and 0 <= cycle - t <= property.bound
+      }
+    }
+  }
+}
+
 fn run(options: Options) -> u8 {
-  // The exit code is 1 if any trigger of any property failed in the trace, and 0 if none did.
+  // The exit code is 1 if any trigger of any property failed in the trace, or if a property that
+  // must trigger never did. Otherwise it's 0.
   claim if succeeds {
     any read_properties(_) returned wanted {
       any read_trace(_) returned recorded {
-        result == if is_any_violated(recorded, wanted) { 1 } else { 0 }
+        is_failure = is_any_violated(recorded, wanted)
+          or (options.must_trigger and is_any_untriggered(recorded, wanted))
+        result == if is_failure { 1 } else { 0 }
+      }
+    }
+  }
+
+  // With --must-trigger, a regression that reads only the exit code can trust a 0.
+  claim if succeeds and options.must_trigger and result == 0 {
+    any read_properties(_) returned wanted {
+      any read_trace(_) returned recorded {
+        every property in wanted { is_shown_to_hold(recorded, property) }
       }
     }
   }
@@ -180,16 +208,23 @@ fn run(options: Options) -> u8 {
   claim before read_properties(given) { identical(given, options) }
   claim before read_trace(file) { identical(file, options.trace_file) }
   claim before page(findings) { findings.shows(options.show, options.context) }
+  claim before page(findings) { findings.must_trigger == options.must_trigger }
 
   wanted = read_properties(options)
   recorded = read_trace(options.trace_file)
   results = judge_all(recorded, wanted)
-  findings = Report(recorded, results, options.show, options.context) catch e {
+  findings = Report(
+    recorded, results, options.show, options.context, options.must_trigger,
+  ) catch e {
     fail refusal("--show", e)
   }
 
   page(findings)
-  if results.any(verdict => verdict.is_violated()) { some_failed } else { all_passed }
+  if results.any(verdict => verdict.is_failure(options.must_trigger)) {
+    some_failed
+  } else {
+    all_passed
+  }
 }
 
 fn main() -> u8 {

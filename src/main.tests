@@ -223,3 +223,75 @@ test "bytes that aren't UTF-8 pass in a comment, and are refused in a run" with 
       == refused("latin:1: expected a run such as 1 or 0*20, but found \"1\u{fffd}\"")
   })
 }
+
+test "a property that never triggers fails with --must-trigger, and only then" with scenarios {
+  (option, label, exit_code) = each(("--must-trigger", "FAIL", u8(1)), ("", "PASS", u8(0)))
+  with_tool(() => {
+    write_file("t", "req 0 1 0*4\ngnt 0*3 1 0*2\nstate IDLE RUN*5\n")
+    expect run_command("{option} t 'state=RUNN -> gnt within 2' 'req -> gnt within 2'")
+      == CommandResult {
+        exit_code,
+        stdout: """
+          Checked 6 cycles.
+          {label}  state=RUNN -> gnt within 2  (never triggered)
+          PASS  req -> gnt within 2  (1 trigger)
+
+          """,
+      }
+  })
+}
+
+test "one trigger satisfies --must-trigger, even in the last cycle" with scenarios {
+  with_tool(() => {
+    write_file("t", "req 0*5 1\ngnt 0*5 1")
+    expect run_command("--must-trigger t 'req -> gnt within 0'")
+      == CommandResult { stdout: "Checked 6 cycles.\nPASS  req -> gnt within 0  (1 trigger)\n" }
+  })
+}
+
+test "--must-trigger covers a file's properties, and leaves the entries alone" with scenarios {
+  with_tool(() => {
+    write_file("t", "irq x*4\nreq 0*2 1*2\ngnt 0*4\n")
+    write_file("props", "wake: irq -> gnt within 1\n")
+    checked = run_command("--must-trigger -f props -C 0 t 'req -> gnt within 3'")
+    expect checked == CommandResult {
+      exit_code: 1,
+      stdout: """
+        Checked 4 cycles.
+        FAIL  wake: irq -> gnt within 1  (never triggered)
+        FAIL  req -> gnt within 3  (2 of 2 triggers failed)
+
+        Trigger at cycle 2 failed at cycle 5: req -> gnt within 3
+          There's no response, but the trace ends at cycle 3, before the deadline.
+          cycle  req  gnt
+              2  1    0    <- trigger
+            ...
+
+        Trigger at cycle 3 failed at cycle 6: req -> gnt within 3
+          There's no response, but the trace ends at cycle 3, before the deadline.
+          cycle  req  gnt
+              3  1    0    <- trigger
+
+        """,
+    }
+
+    expect run_command("-f props -C 0 t 'req -> gnt within 3'").stdout
+      == checked.stdout.replace("FAIL  wake", "PASS  wake")
+  })
+}
+
+test "bad input is still refused with --must-trigger, which takes no value" with scenarios {
+  with_tool(() => {
+    expect run_command("bus --must-trigger 'state=OFF -> gnt within 1' 'ack -> gnt within 1'")
+      == refused("'ack -> gnt within 1': the trace has no signal named \"ack\"")
+    expect run_command("bus --must-trigger=no 'state=OFF -> gnt within 1'")
+      == refused("--must-trigger doesn't take a value (see --help)")
+  })
+}
+
+test "the help describes --must-trigger" with scenarios {
+  with_tool(() => {
+    help = run_command("--help").stdout.words().list().join(" ")
+    expect help.contains("--must-trigger fail any property whose trigger is true in no cycle")
+  })
+}

@@ -71,7 +71,7 @@ fn Promise.failed_triggers(self, samples: [Sample]) -> List<Int> {
   failed + open
 }
 
-fn Promise.summary(self, samples: [Sample]) -> Text {
+fn Promise.summary(self, samples: [Sample], must_trigger: Bool) -> Text {
   count = samples.count(sample => sample.meets(@trigger))
   failed = @failed_triggers(samples).size
   triggers = count.with_noun("trigger")
@@ -79,6 +79,7 @@ fn Promise.summary(self, samples: [Sample]) -> Text {
     return "FAIL  {@written()}  ({failed} of {triggers} failed)\n"
   }
 
+  if count == 0 and must_trigger { return "FAIL  {@written()}  (never triggered)\n" }
   "PASS  {@written()}  ({if count == 0 { "never triggered" } else { triggers }})\n"
 }
 
@@ -131,10 +132,16 @@ fn Promise.excerpt(self, samples: [Sample], t: Int, shown: [Wire], context: Int)
   excerpt
 }
 
-fn expected(samples: [Sample], given: [Promise], shown: [Wire], context: Int) -> CommandResult {
+fn expected(
+  samples: [Sample],
+  given: [Promise],
+  shown: [Wire],
+  context: Int,
+  must_trigger: Bool,
+) -> CommandResult {
   promises = given.sorted_by(promise => Int(promise.from))
   var stdout = "Checked {samples.size.with_noun("cycle")}.\n"
-  for promise in promises { stdout += promise.summary(samples) }
+  for promise in promises { stdout += promise.summary(samples, must_trigger) }
 
   failed = promises.map(promise => promise.failed_triggers(samples))
   for t in 0..samples.size {
@@ -145,7 +152,10 @@ fn expected(samples: [Sample], given: [Promise], shown: [Wire], context: Int) ->
     }
   }
 
-  CommandResult { exit_code: if failed.all(cycles => cycles.is_empty()) { 0 } else { 1 }, stdout }
+  all_answered = failed.all(cycles => cycles.is_empty())
+  all_triggered = promises.all(promise => samples.any(sample => sample.meets(promise.trigger)))
+  is_pass = all_answered and (all_triggered or not must_trigger)
+  CommandResult { exit_code: if is_pass { 0 } else { 1 }, stdout }
 }
 
 // Writes the files of properties, and returns the arguments that give all the properties.
@@ -173,6 +183,7 @@ test "the whole report matches a cycle-by-cycle model" (
   promises: Promises,
   shown: Wires,
   context: Context?,
+  must_trigger: Bool,
 ) with scenarios {
   var input = "", samples = List<Sample>()
   for (sample, length) in runs {
@@ -182,9 +193,10 @@ test "the whole report matches a cycle-by-cycle model" (
 
   var options = shown.map(wire => " -s '{wire.text}'").join("")
   if context is some(cycles) { options += " -C {cycles}" }
+  if must_trigger { options += " --must-trigger" }
 
   scenarios.run(main.main, autostart: false, () => {
     expect run_command("-{options}{property_arguments(promises)}", input: input)
-      == expected(samples, promises, shown, context else 2)
+      == expected(samples, promises, shown, context else 2, must_trigger)
   })
 }

@@ -10,6 +10,7 @@ import ./violations { Queue, Violation }
 pub type Report {
   pub readonly recorded: read Trace,
   pub readonly results: [Verdict],
+  pub readonly must_trigger: Bool,
   layouts: List<Layout>,
 }
   claim every verdict in @results { verdict.is_true_of(@recorded) }
@@ -34,13 +35,16 @@ pub fn Report.new(
   results: [Verdict],
   also_shown: [Text],
   context: Cycle,
+  must_trigger: Bool,
 ) -> Report {
   proved require every verdict in results { verdict.is_true_of(recorded) }
   claim if succeeds {
     identical(result.recorded, recorded) and result.results == results
   }
 
-  claim if succeeds { result.shows(also_shown, context) }
+  claim if succeeds {
+    result.shows(also_shown, context) and result.must_trigger == must_trigger
+  }
 
   // It only fails if a signal that it has to show is missing.
   claim if fails {
@@ -57,7 +61,7 @@ pub fn Report.new(
     layouts.push(Layout(recorded, names, context))
   }
 
-  Report { recorded, results, layouts }
+  Report { recorded, results, must_trigger, layouts }
 }
 
 spec fn counted(count: Int, noun: [u8]) -> [u8] {
@@ -65,34 +69,37 @@ spec fn counted(count: Int, noun: [u8]) -> [u8] {
 }
 
 // What the summary has to say of a property with this many triggers, and this many that failed.
-spec fn summary_line(property: [u8], triggers: Int, failures: Int) -> [u8] {
+spec fn summary_line(property: [u8], triggers: Int, failures: Int, must_trigger: Bool) -> [u8] {
   of_all = counted(triggers, "trigger")
   if failures > 0 {
     "FAIL  " + property + "  (" + decimal_with_commas(failures) + " of " + of_all + " failed)"
   } else if triggers > 0 {
     "PASS  " + property + "  (" + of_all + ")"
+  } else if must_trigger {
+    "FAIL  " + property + "  (never triggered)"
   } else {
     "PASS  " + property + "  (never triggered)"
   }
 }
 
-fn outcome(verdict: Verdict) -> Text {
+fn outcome(verdict: Verdict, must_trigger: Bool) -> Text {
   // PASS or FAIL, and both counts, are what going through the trace a cycle at a time would give.
   claim every recorded: Trace {
     if verdict.is_true_of(recorded) {
       triggers = verdicts.triggers_in(recorded, verdict.property)
       failures = verdicts.failures_in(recorded, verdict.property)
-      result == summary_line("{verdict.property}", triggers, failures)
+      result == summary_line("{verdict.property}", triggers, failures, must_trigger)
     }
   }
 
   triggers = verdict.trigger_count.with_noun("trigger")
+  label = if verdict.is_failure(must_trigger) { "FAIL" } else { "PASS" }
   if verdict.is_violated() {
-    "FAIL  {verdict.property}  ({verdict.failure_count().with_commas()} of {triggers} failed)"
+    "{label}  {verdict.property}  ({verdict.failure_count().with_commas()} of {triggers} failed)"
   } else if verdict.trigger_count == 0 {
-    "PASS  {verdict.property}  (never triggered)"
+    "{label}  {verdict.property}  (never triggered)"
   } else {
-    "PASS  {verdict.property}  ({triggers})"
+    "{label}  {verdict.property}  ({triggers})"
   }
 }
 
@@ -171,7 +178,8 @@ fn Report.write_entry<E>(self, violation: Violation, add: fn([u8]) fails E) {
 pub fn Report.write<E>(self, add: fn([u8]) fails E) {
   // Every property has one line in the summary.
   claim if succeeds {
-    outcome.calls.size == @results.size and every verdict in @results { outcome(verdict) called }
+    outcome.calls.size == @results.size
+      and every verdict in @results { outcome(verdict, @must_trigger) called }
   }
 
   // The entries are in order of trigger cycle and then of property, so none is repeated.
@@ -191,7 +199,7 @@ pub fn Report.write<E>(self, add: fn([u8]) fails E) {
   }
 
   add("Checked {@recorded.cycle_count.with_noun("cycle")}.\n")
-  for verdict in @results { add("{outcome(verdict)}\n") }
+  for verdict in @results { add("{outcome(verdict, @must_trigger)}\n") }
 
   var queue = Queue(@results)
   while queue.pop() is some(violation) {

@@ -22,6 +22,10 @@ pub spec fn fails_at(recorded: Trace, property: Property, t: Int) -> Bool {
     and every cycle in t..t + property.bound + 1 { not holds(recorded, property.response, cycle) }
 }
 
+pub spec fn is_triggered(recorded: Trace, property: Property) -> Bool {
+  any t: Int { holds(recorded, property.trigger, t) }
+}
+
 pub spec fn triggers_in(recorded: Trace, property: Property) -> Int {
   range_list(0, recorded.cycle_count).count(t => holds(recorded, property.trigger, t))
 }
@@ -155,6 +159,17 @@ pub fn Verdict.is_violated(self) -> Bool {
   claim result == any t: Int { @failed.has(t) }
 
   @failed.first_from(0) is not none
+}
+
+// Decides both the property's PASS or FAIL and its part in the exit code.
+pub fn Verdict.is_failure(self, must_trigger: Bool) -> Bool {
+  claim every recorded: Trace {
+    if @is_true_of(recorded) {
+      result == (@is_violated() or (must_trigger and not is_triggered(recorded, @property)))
+    }
+  }
+
+  @is_violated() or (must_trigger and @trigger_count == 0)
 }
 
 pub fn Verdict.failure_count(self) -> Int {
