@@ -21,17 +21,17 @@ table State | text: Str {
 table Wire | text: Str {
   a        | "a"
   b        | "top/b[0]"
-  bus      | "bus"
+  bus      | "bus[15:0]"
 }
 
-table Condition | written: Str   | wire: Wire | value: Str {
-  a_high        | "a"            | :a         | "1"
-  a_low         | "!a"           | :a         | "0"
-  a_unknown     | "a=x"          | :a         | "x"
-  b_high        | "top/b[0]"     | :b         | "1"
-  b_low         | "!top/b[0]"    | :b         | "0"
-  bus_one       | "bus=1"        | :bus       | "1"
-  bus_wide      | "bus=16'hbeef" | :bus       | "16'hbeef"
+table Condition | written: Str         | wire: Wire | value: Str {
+  a_high        | "a"                  | :a         | "1"
+  a_low         | "!a"                 | :a         | "0"
+  a_unknown     | "a=x"                | :a         | "x"
+  b_high        | "top/b[0]"           | :b         | "1"
+  b_low         | "!top/b[0]"          | :b         | "0"
+  bus_one       | "bus[15:0]=1"        | :bus       | "1"
+  bus_wide      | "bus[15:0]=16'hbeef" | :bus       | "16'hbeef"
 }
 
 type Length = Int where 1 <= it <= 4
@@ -56,7 +56,7 @@ type Source = first_file | second_file | command_line
 data Promise { is_named: Bool, trigger: Condition, response: Condition, bound: Bound, from: Source }
 
 fn Promise.written(self) -> Text {
-  name = if @is_named { "rule{@bound}: " } else { "" }
+  name = if @is_named { "rule[{@bound}:0]: " } else { "" }
   "{name}{@trigger.written} -> {@response.written} within {@bound}"
 }
 

@@ -46,15 +46,15 @@ fn parse_bound(word: Str) -> Cycle {
   fail Mistake { message: "expected a bound from 0 to {max_cycles}, but found \"{word}\"" }
 }
 
-// Splits off the name before a colon, if there is one.
+// Splits off the name before the first colon that's outside a bit range, if there is one.
 fn cut_name(text: Str) -> (Text?, Str) {
-  (before, some(rest)) = text.cut(':') else return (none, text)
-  name = before.trim()
+  colon = syntax.find_bare_colon(text) else return (none, text)
+  name = text[..colon].trim()
   if not syntax.is_name(name) {
     fail Mistake { message: "expected a property's name, but found \"{name}\"" }
   }
 
-  (name, rest)
+  (name, text[colon + 1..])
 }
 
 pub fn parse(text: Str) -> Property {

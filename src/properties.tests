@@ -47,6 +47,30 @@ test "a name or a response that's malformed is refused" {
     == "expected SIGNAL, !SIGNAL or SIGNAL=VALUE, but found \"b=\""
 }
 
+test "a property's name ends at the first colon that's outside a bit range" {
+  name: Text? = each(none, "p", "lane[1:0]", "[15:8].a[7:0]x")
+  prefix = if name is some(written) { written + each(":", " : ") } else { "" }
+  expect parse("{prefix}addr[3:0]=5->!en[0:0] within 2") == Property {
+    name,
+    trigger: Condition { signal: "addr[3:0]", value: "5", is_bit: false },
+    response: Condition { signal: "en[0:0]", value: "0", is_bit: true },
+    bound: 2,
+  }
+}
+
+test "a colon in brackets that aren't a bit range still ends the name" {
+  expect parse("p[3:a] -> b within 1").name == "p[3"
+  expect parse("p[3:]a -> b within 1").trigger.signal == "]a"
+  expect mistake_in("a[1:0] -> top:b within 1")
+    == "expected a property's name, but found \"a[1:0] -> top\""
+}
+
+test "a condition has no other colon, and a value has no bit range" {
+  word = each("addr[3:]=5", "top:addr", "addr=[3:0]")
+  expect mistake_in("p: {word} -> b within 3")
+    == "expected SIGNAL, !SIGNAL or SIGNAL=VALUE, but found \"{word}\""
+}
+
 test "a long file gives every property, in order, even one that's repeated" {
   written = List.filled_by(500, line => "a -> b within {line / 2}")
   expect parse_file(written.join("  # a -> c within 1\r\n\n")).map(property => "{property}")

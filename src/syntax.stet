@@ -3,15 +3,55 @@
 // Something that's wrong with the input. The line is none if no one line is at fault.
 pub data Mistake { message: Text, line_number: Int? = none }
 
-const name_bytes =
-  ascii_set_where(c => c is 'a'..='z' | 'A'..='Z' | '0'..='9' | '_' | '.' | '/' | '$' | '[' | ']')
+const digit_bytes = ascii_set_where(c => c is '0'..='9')
+
+const name_bytes = ascii_set_where(
+  c => c is 'a'..='z' | 'A'..='Z' | '0'..='9' | '_' | '.' | '/' | '$' | '[' | ']' | ':'
+)
 
 const value_bytes =
   ascii_set_where(c => c is 'a'..='z' | 'A'..='Z' | '0'..='9' | '_' | '.' | '-' | '\'')
 
+// There's at least one byte from `start` up to, but not including, `end`, and they're all digits.
+spec fn is_number(text: [u8], start: Int, end: Int) -> Bool {
+  0 <= start < end <= text.size and every i in start..end { '0' <= text[i] <= '9' }
+}
+
+// There's a colon at this position, and it isn't part of a bit range such as `[3:0]`.
+pub spec fn is_bare_colon(text: [u8], at: Int) -> Bool {
+  0 <= at < text.size
+    and text[at] == ':'
+    and not ((any open in 0..at { text[open] == '[' and is_number(text, open + 1, at) })
+      and (any close in at..text.size { text[close] == ']' and is_number(text, at + 1, close) }))
+}
+
+fn is_in_bit_range(text: [u8], colon: Int) -> Bool {
+  require 0 <= colon < text.size and text[colon] == ':'
+  claim result == not is_bare_colon(text, colon)
+
+  open = text[..colon].find_last_where(c => not c.is_digit()) else return false
+  close = text.skip(colon + 1, digit_bytes)
+  open + 1 < colon and colon + 1 < close and text[open] == '[' and text.get(close) == ']'
+}
+
+// Returns the position of the first colon that's outside a bit range.
+pub fn find_bare_colon(text: [u8]) -> Int? {
+  claim if result is some(first) { is_bare_colon(text, first) }
+  claim every at in 0..(result else text.size) { not is_bare_colon(text, at) }
+
+  for at, byte in text {
+    if byte == ':' and not is_in_bit_range(text, at) { return at }
+  }
+
+  none
+}
+
 // A name can't begin with a digit, so that a line of runs that has lost its name is noticed.
 pub fn is_name(word: Str) -> Bool {
-  word.get(0) is some(first) and not first.is_digit() and word.skip(0, name_bytes) == word.size
+  word.get(0) is some(first)
+    and not first.is_digit()
+    and word.skip(0, name_bytes) == word.size
+    and find_bare_colon(word) is none
 }
 
 pub fn is_value(word: Str) -> Bool {
