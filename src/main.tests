@@ -339,3 +339,48 @@ test "a trace is refused for a colon that's outside a bit range" with scenarios 
       == refused("t:1: expected a signal's name, but found \"{name}\"")
   })
 }
+
+// Each message that quotes what it found, and a file that gives it for a WORD that's malformed.
+table Misplaced | is_trace: Bool | line: Str                   | expected: Str {
+  signal        | true           | "WORD 0 1"                  | "a signal's name"
+  run           | true           | "req 0 WORD"                | "a run such as 1 or 0*20"
+  name          | false          | "WORD: req -> gnt within 1" | "a property's name"
+  trigger       | false          | "WORD -> gnt within 1"      | "SIGNAL, !SIGNAL or SIGNAL=VALUE"
+  response      | false          | "req -> WORD within 1"      | "SIGNAL, !SIGNAL or SIGNAL=VALUE"
+  bound         | false          | "req -> gnt within WORD"    | "a bound from 0 to 1000000000000000000"
+}
+
+test "every message cuts the word that it found after 200 characters" with scenarios {
+  place = each(Misplaced.all)
+  filler = each(",", "é", "\u{1f600}")
+  (length, kept, dots) = each((199, 199, ""), (200, 200, ""), (201, 200, "..."), (999, 200, "..."))
+  arguments = if place.is_trace { "wrong 'req -> req within 1'" } else { "bus -f wrong" }
+  with_tool(() => {
+    write_file("wrong", place.line.replace("WORD", "a" + filler.repeat(length - 1)))
+    quoted = "a{filler.repeat(kept - 1)}{dots}"
+    expect run_command(arguments)
+      == refused("wrong:1: expected {place.expected}, but found \"{quoted}\"")
+  })
+}
+
+test "a trace that was exported with commas gets a short message" with scenarios {
+  with_tool(() => {
+    write_file("t", "req{",0,1".repeat(100)}\n")
+    expect run_command("t 'req -> gnt within 1'")
+      == refused("t:1: expected a signal's name, but found \"req{",0,1".repeat(49)},...\"")
+  })
+}
+
+test "the rest of a message isn't cut, and nor is a report" with scenarios {
+  long = "9".repeat(201)
+  with_tool(() => {
+    found = "a bound from 0 to 1000000000000000000, but found \"{long[..200]}...\""
+    expect run_command("bus 'req -> gnt within {long}'")
+      == refused("'req -> gnt within {long}': expected {found}")
+    expect run_command("bus 'req -> gnt within 1' -s s{long}")
+      == refused("--show: the trace has no signal named \"s{long}\"")
+
+    property = "p{long}: req -> state={long} within 1"
+    expect run_command("bus '{property}'").stdout.count(property) == 3
+  })
+}

@@ -35,7 +35,7 @@ fn parse_condition(word: Str) -> Condition {
   }
 
   if not syntax.is_name(condition.signal) or not syntax.is_value(condition.value) {
-    fail Mistake { message: "expected SIGNAL, !SIGNAL or SIGNAL=VALUE, but found \"{word}\"" }
+    fail syntax.unexpected("SIGNAL, !SIGNAL or SIGNAL=VALUE", word)
   }
 
   condition
@@ -43,16 +43,14 @@ fn parse_condition(word: Str) -> Condition {
 
 fn parse_bound(word: Str) -> Cycle {
   if word.parse_digits(10) is some(bound) and bound <= max_cycles { return bound }
-  fail Mistake { message: "expected a bound from 0 to {max_cycles}, but found \"{word}\"" }
+  fail syntax.unexpected("a bound from 0 to {max_cycles}", word)
 }
 
 // Splits off the name before the first colon that's outside a bit range, if there is one.
 fn cut_name(text: Str) -> (Text?, Str) {
   colon = syntax.find_bare_colon(text) else return (none, text)
   name = text[..colon].trim()
-  if not syntax.is_name(name) {
-    fail Mistake { message: "expected a property's name, but found \"{name}\"" }
-  }
+  if not syntax.is_name(name) { fail syntax.unexpected("a property's name", name) }
 
   (name, text[colon + 1..])
 }

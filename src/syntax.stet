@@ -3,6 +3,16 @@
 // Something that's wrong with the input. The line is none if no one line is at fault.
 pub data Mistake { message: Text, line_number: Int? = none }
 
+const max_quoted_chars = 200
+
+// The mistake of finding this word in place of what was expected. A long word is cut, since it may
+// be a whole file.
+pub fn unexpected(expected: Str, word: Str) -> Mistake {
+  start = word.first_chars(max_quoted_chars)
+  dots = if start.size < word.size { "..." } else { "" }
+  Mistake { message: "expected {expected}, but found \"{start}{dots}\"" }
+}
+
 const digit_bytes = ascii_set_where(c => c is '0'..='9')
 
 const name_bytes = ascii_set_where(

@@ -38,7 +38,7 @@ fn add_run(edit signal: Signal, run: Str) {
   (value, count_text) = run.cut('*')
   digits = count_text else "1"
   if not syntax.is_value(value) or digits.is_empty() or not digits.bytes.all(c => c.is_digit()) {
-    fail Mistake { message: "expected a run such as 1 or 0*20, but found \"{run}\"" }
+    fail syntax.unexpected("a run such as 1 or 0*20", run)
   }
 
   match digits.parse_digits(10) {
@@ -52,9 +52,7 @@ fn add_run(edit signal: Signal, run: Str) {
 fn add_line(edit signals: Map<Text, Signal>, line: Str) {
   var words = line.words()
   name = words.next() else panic("blank lines are left out")
-  if not syntax.is_name(name) {
-    fail Mistake { message: "expected a signal's name, but found \"{name}\"" }
-  }
+  if not syntax.is_name(name) { fail syntax.unexpected("a signal's name", name) }
 
   edit signal = signals.get_or_insert(name, Signal())
   count_before = signal.cycle_count()

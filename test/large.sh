@@ -35,3 +35,11 @@ awk -v property="$property" 'BEGIN {
     printf "Trigger at cycle %d failed at cycle %d: %s\n", t, t + 8, property
   }
 }' | expect_entries busy "$property"
+
+# A million cycles that were exported with commas are one word, of which 200 characters are quoted.
+awk 'BEGIN { printf "req"; for (i = 0; i < 500000; i++) printf ",0,1"; print "" }' > commas
+code=0
+"$PROGRAM" commas "$property" 2> message < /dev/null || code=$?
+[ "$code" = 2 ] || { echo "commas: expected exit code 2, but got $code"; exit 1; }
+echo "monitor: commas:1: expected a signal's name, but found \"$(head -c 200 commas)...\"" |
+  diff - message
