@@ -4,28 +4,44 @@
 None.
 
 ## Rules that must always hold
-1. A trigger at cycle t is reported exactly when no response occurs in cycles t through t+N.
+1. A trigger at cycle t is reported exactly when neither the response nor the `unless` condition, if
+   there is one, is true in cycles t through t+N.
 2. A response for one trigger never hides a missing response for another, and one response answers
-   every trigger whose window contains it.
-3. Jumping over unchanged stretches gives the same verdicts as checking one cycle at a time.
-4. Every failed trigger has one entry, and the entries are ordered by trigger cycle.
+   every trigger whose window contains it, unless that trigger is cancelled.
+3. Every trigger is exactly one of answered, cancelled and failed, and jumping over unchanged
+   stretches gives the same verdicts as checking one cycle at a time.
+4. Every failed trigger has one entry, no other trigger has any, and the entries are ordered by
+   trigger cycle.
 5. An entry gives t+N as the failure cycle, and shows the values that the trace really has there.
-6. A trace or a property that can't be understood is refused, and never counts as a pass.
-7. With `--must-trigger`, the exit code is 0 only if every property was triggered at least once, and
-   every trigger was answered in time.
+6. A trace or a property that can't be understood is refused, and never counts as a pass. That
+   covers every term, even one that can't affect the verdict.
+7. With `--must-trigger`, the exit code is 0 only if no trigger failed and every property had a
+   trigger answered.
 8. `--must-trigger` never adds, removes or changes an entry.
-9. A command that gave a report before `--must-trigger` and bit ranges were added gives the same
-   report and exit code now.
+9. A command that gave a report before `--must-trigger`, bit ranges, `!=`, edges, `&&`, `||` and
+   `unless` were added gives the same report and exit code now.
+10. Time and memory go by the run, and not by the cycle or the bound.
 
 ## Other rules
-- A trigger that's unanswered when the trace ends is a violation, with t+N as its failure cycle.
-- A trigger that's true for five cycles is five triggers.
+- A trigger that's neither answered nor cancelled when the trace ends is a violation, with t+N as
+  its failure cycle.
+- A trigger that's true for five cycles is five triggers. A cycle is one trigger, however many terms
+  are true in it.
 - A property whose trigger is true in no cycle passes, since `state=ERROR` may rightly never happen.
   With `--must-trigger` it fails: its line reads `FAIL  PROPERTY  (never triggered)`, it has no
   entry, and the exit code is 1.
+- A property whose triggers were all cancelled passes too. With `--must-trigger` it fails: its line
+  reads `FAIL  PROPERTY  (5 triggers, 5 cancelled)`, it has no entry, and the exit code is 1.
+- A property is spelled with one space each side of `->`, `&&`, `||` and `unless`, and its terms as
+  they were written.
+- An entry's table has one column for each signal that the property names, in order of first
+  mention, and then the `--show` signals. What the `unless` condition does after the deadline
+  changes nothing else in the entry.
 - Entries with the same trigger cycle are in the order of their properties. Properties from files
   come before those on the command line.
-- `req` and `!req` are refused for a signal that has any value but 0, 1, x or z (in either case).
+- `req` and `!req` are refused for a signal that has any value but 0, 1, x or z (in either case),
+  inside `rose` and `fell` too.
+- No word is reserved, so a signal can be called `rose`, `within` or `unless`.
 - A name has ASCII letters, digits, `_ . / $ [ ]` and bit ranges, and doesn't begin with a digit. A
   value has ASCII letters, digits and `_ . - '`. Case matters in both.
 - A bit range is `[`, one or more digits, `:`, one or more digits, and `]`. It can be anywhere in a
