@@ -340,13 +340,15 @@ test "a trace is refused for a colon that's outside a bit range" with scenarios 
   })
 }
 
+const forms = "SIGNAL, !SIGNAL, SIGNAL=VALUE or SIGNAL!=VALUE"
+
 // Each message that quotes what it found, and a file that gives it for a WORD that's malformed.
 table Misplaced | is_trace: Bool | line: Str                   | expected: Str {
   signal        | true           | "WORD 0 1"                  | "a signal's name"
   run           | true           | "req 0 WORD"                | "a run such as 1 or 0*20"
   name          | false          | "WORD: req -> gnt within 1" | "a property's name"
-  trigger       | false          | "WORD -> gnt within 1"      | "SIGNAL, !SIGNAL or SIGNAL=VALUE"
-  response      | false          | "req -> WORD within 1"      | "SIGNAL, !SIGNAL or SIGNAL=VALUE"
+  trigger       | false          | "WORD -> gnt within 1"      | forms
+  response      | false          | "req -> WORD within 1"      | forms
   bound         | false          | "req -> gnt within WORD"    | "a bound from 0 to 1000000000000000000"
 }
 

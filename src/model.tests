@@ -16,6 +16,7 @@ table State | text: Str {
   one       | "1"
   idle      | "IDLE"
   wide      | "16'hbeef"
+  unknown   | "X"
 }
 
 table Wire | text: Str {
@@ -24,14 +25,17 @@ table Wire | text: Str {
   bus      | "bus[15:0]"
 }
 
-table Condition | written: Str         | wire: Wire | value: Str {
+// A test is true of these values, of all that its wire can have.
+table Condition | written: Str         | wire: Wire | values: Str {
   a_high        | "a"                  | :a         | "1"
   a_low         | "!a"                 | :a         | "0"
   a_unknown     | "a=x"                | :a         | "x"
+  a_known       | "a!=x"               | :a         | "0 1"
   b_high        | "top/b[0]"           | :b         | "1"
   b_low         | "!top/b[0]"          | :b         | "0"
   bus_one       | "bus[15:0]=1"        | :bus       | "1"
   bus_wide      | "bus[15:0]=16'hbeef" | :bus       | "16'hbeef"
+  bus_busy      | "bus[15:0]!=IDLE"    | :bus       | "0 1 16'hbeef"
 }
 
 type Length = Int where 1 <= it <= 4
@@ -48,7 +52,9 @@ fn Sample.value(self, wire: Wire) -> Text {
   }
 }
 
-fn Sample.meets(self, condition: Condition) -> Bool { @value(condition.wire) == condition.value }
+fn Sample.meets(self, condition: Condition) -> Bool {
+  condition.values.words().has(@value(condition.wire))
+}
 
 // Where a property is given. They're listed in this order.
 type Source = first_file | second_file | command_line

@@ -2,19 +2,23 @@
 import ./cycles { Cycle, max_cycles }
 import ./syntax { Mistake }
 
-// True in the cycles where a signal has a value.
-pub data Condition {
-  signal: Text,
-  value: Text,
-  is_bit: Bool,  // It was written as `req` or `!req`, which only makes sense for a single bit.
-}
+pub type Comparison =
+  | bit      // `req` or `!req`, which is `req=1` or `req=0`, but only makes sense for a single bit
+  | equal    // `state=RUN`
+  | unequal  // `state!=RUN`
+
+// Compares a signal with a value.
+pub data Condition { signal: Text, comparison: Comparison, value: Text }
 
 pub data Property { name: Text?, trigger: Condition, response: Condition, bound: Cycle }
 
 Condition is Shown {
   fn text(self) -> Text {
-    if not @is_bit { return "{@signal}={@value}" }
-    if @value == "1" { @signal } else { "!{@signal}" }
+    match @comparison {
+      :bit => if @value == "1" { @signal } else { "!{@signal}" }
+      :equal => "{@signal}={@value}"
+      :unequal => "{@signal}!={@value}"
+    }
   }
 }
 
@@ -26,16 +30,18 @@ pub Property is Shown {
 }
 
 fn parse_condition(word: Str) -> Condition {
-  condition = if word.cut('=') is (signal, some(value)) {
-    Condition { signal, value, is_bit: false }
+  condition = if word.cut_text("!=") is (signal, some(value)) {
+    Condition { signal, comparison: :unequal, value }
+  } else if word.cut('=') is (signal, some(value)) {
+    Condition { signal, comparison: :equal, value }
   } else if word.strip_prefix("!") is some(signal) {
-    Condition { signal, value: "0", is_bit: true }
+    Condition { signal, comparison: :bit, value: "0" }
   } else {
-    Condition { signal: word, value: "1", is_bit: true }
+    Condition { signal: word, comparison: :bit, value: "1" }
   }
 
   if not syntax.is_name(condition.signal) or not syntax.is_value(condition.value) {
-    fail syntax.unexpected("SIGNAL, !SIGNAL or SIGNAL=VALUE", word)
+    fail syntax.unexpected("SIGNAL, !SIGNAL, SIGNAL=VALUE or SIGNAL!=VALUE", word)
   }
 
   condition

@@ -1,3 +1,5 @@
+const forms = "SIGNAL, !SIGNAL, SIGNAL=VALUE or SIGNAL!=VALUE"
+
 fn mistake_in(text: Str) -> Text {
   _ = parse(text) catch e { return e.message }
   "nothing is wrong"
@@ -6,17 +8,21 @@ fn mistake_in(text: Str) -> Text {
 test "a property has a trigger, a response, a bound and perhaps a name" {
   expect parse(" wake : !sleep_n->state=RUN  within 8") == Property {
     name: "wake",
-    trigger: Condition { signal: "sleep_n", value: "0", is_bit: true },
-    response: Condition { signal: "state", value: "RUN", is_bit: false },
+    trigger: Condition { signal: "sleep_n", comparison: :bit, value: "0" },
+    response: Condition { signal: "state", comparison: :equal, value: "RUN" },
     bound: 8,
   }
 
   expect parse("req -> gnt within 0").trigger
-    == Condition { signal: "req", value: "1", is_bit: true }
+    == Condition { signal: "req", comparison: :bit, value: "1" }
 }
 
 test "a property is shown as it's written" {
-  text = each("a -> !b within 0", "p: a=1 -> b[2]=-1 within 1000000000000000000")
+  text = each(
+    "a -> !b within 0",
+    "a!=1 -> b!=x within 2",
+    "p: a=1 -> b[2]=-1 within 1000000000000000000",
+  )
   expect "{parse(text)}" == text
 }
 
@@ -27,9 +33,8 @@ test "a property of another shape is refused" {
 }
 
 test "a malformed condition is refused" {
-  word = each("a==1", "a!=1", "!a=1", "!!a", "a=", "a&b", "1")
-  expect mistake_in("{word} -> b within 3")
-    == "expected SIGNAL, !SIGNAL or SIGNAL=VALUE, but found \"{word}\""
+  word = each("a==1", "a!==1", "!a!=1", "a=!1", "!a=1", "!!a", "a=", "a!=", "!=1", "a&b", "1")
+  expect mistake_in("{word} -> b within 3") == "expected {forms}, but found \"{word}\""
 }
 
 test "a bound that's out of range is refused" {
@@ -43,8 +48,7 @@ expect mistake_in(": a -> b within 3") == "expected a property's name, but found
 test "a name or a response that's malformed is refused" {
   expect mistake_in("1st: a -> b within 3") == "expected a property's name, but found \"1st\""
   expect mistake_in("p q: a -> b within 3") == "expected a property's name, but found \"p q\""
-  expect mistake_in("a -> b= within 3")
-    == "expected SIGNAL, !SIGNAL or SIGNAL=VALUE, but found \"b=\""
+  expect mistake_in("a -> b= within 3") == "expected {forms}, but found \"b=\""
 }
 
 test "a property's name ends at the first colon that's outside a bit range" {
@@ -52,8 +56,8 @@ test "a property's name ends at the first colon that's outside a bit range" {
   prefix = if name is some(written) { written + each(":", " : ") } else { "" }
   expect parse("{prefix}addr[3:0]=5->!en[0:0] within 2") == Property {
     name,
-    trigger: Condition { signal: "addr[3:0]", value: "5", is_bit: false },
-    response: Condition { signal: "en[0:0]", value: "0", is_bit: true },
+    trigger: Condition { signal: "addr[3:0]", comparison: :equal, value: "5" },
+    response: Condition { signal: "en[0:0]", comparison: :bit, value: "0" },
     bound: 2,
   }
 }
@@ -67,8 +71,7 @@ test "a colon in brackets that aren't a bit range still ends the name" {
 
 test "a condition has no other colon, and a value has no bit range" {
   word = each("addr[3:]=5", "top:addr", "addr=[3:0]")
-  expect mistake_in("p: {word} -> b within 3")
-    == "expected SIGNAL, !SIGNAL or SIGNAL=VALUE, but found \"{word}\""
+  expect mistake_in("p: {word} -> b within 3") == "expected {forms}, but found \"{word}\""
 }
 
 test "a long file gives every property, in order, even one that's repeated" {

@@ -21,6 +21,17 @@ pub spec fn Signal.has_value(self, value: Str, cycle: Int) -> Bool {
   any run in @runs { run.start <= cycle < run.end and run.value == value }
 }
 
+// The signal has a value in this cycle, and it isn't x or z in either case.
+pub spec fn Signal.is_known(self, cycle: Int) -> Bool {
+  0 <= cycle < @cycle_count()
+    and not (@has_value("x", cycle)
+      or @has_value("X", cycle)
+      or @has_value("z", cycle)
+      or @has_value("Z", cycle))
+}
+
+pub fn is_unknown(value: Str) -> Bool { value is "x" | "X" | "z" | "Z" }
+
 pub fn Signal.cycle_count(self) -> Cycle {
   if @runs.last() is some(last) { last.end } else { 0 }
 }
@@ -63,6 +74,20 @@ pub fn Signal.cycles_with(self, value: Str) -> CycleSet {
   var matching = CycleSet()
   for run in @runs {
     if run.value == value { matching.add(run.start, run.end) }
+  }
+
+  matching
+}
+
+// Returns the cycles in which the signal has another value than this one, and isn't unknown.
+pub fn Signal.cycles_with_other(self, value: Str) -> CycleSet {
+  claim every cycle: Int {
+    result.has(cycle) == (@is_known(cycle) and not @has_value(value, cycle))
+  }
+
+  var matching = CycleSet()
+  for run in @runs {
+    if run.value != value and not is_unknown(run.value) { matching.add(run.start, run.end) }
   }
 
   matching

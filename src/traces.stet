@@ -10,6 +10,10 @@ pub spec fn Trace.has_value(self, name: Str, value: Str, cycle: Int) -> Bool {
   @signals.get(name) is some(signal) and signal.has_value(value, cycle)
 }
 
+pub spec fn Trace.is_known(self, name: Str, cycle: Int) -> Bool {
+  @signals.get(name) is some(signal) and signal.is_known(cycle)
+}
+
 pub spec fn Trace.has_signal(self, name: Str) -> Bool { @signals.has(name) }
 
 pub spec fn Trace.is_signal(self, name: Str, signal: Signal) -> Bool {

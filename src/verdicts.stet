@@ -2,6 +2,7 @@
 import ./checker
 import ./cycles { CycleSet }
 import ./properties { Condition, Property }
+import ./signals
 import ./syntax { Mistake }
 import ./traces { Trace }
 
@@ -13,7 +14,11 @@ pub data Verdict {
 }
 
 pub spec fn holds(recorded: Trace, condition: Condition, cycle: Int) -> Bool {
-  recorded.has_value(condition.signal, condition.value, cycle)
+  has_value = recorded.has_value(condition.signal, condition.value, cycle)
+  match condition.comparison {
+    :bit | :equal => has_value
+    :unequal => recorded.is_known(condition.signal, cycle) and not has_value
+  }
 }
 
 // The rule from SPEC.md, in terms of the trace itself.
@@ -53,10 +58,10 @@ spec fn is_always_bit(recorded: Trace, name: Str) -> Bool {
 pub spec fn makes_sense(recorded: Trace, condition: Condition) -> Bool {
   opaque
   recorded.has_signal(condition.signal)
-    and (not condition.is_bit or is_always_bit(recorded, condition.signal))
+    and (condition.comparison is not :bit or is_always_bit(recorded, condition.signal))
 }
 
-fn is_bit_value(value: Str) -> Bool { value is "0" | "1" | "x" | "X" | "z" | "Z" }
+fn is_bit_value(value: Str) -> Bool { value is "0" | "1" or signals.is_unknown(value) }
 
 fn cycles_where(recorded: Trace, condition: Condition) -> CycleSet {
   claim succeeds == makes_sense(recorded, condition)
@@ -67,7 +72,8 @@ fn cycles_where(recorded: Trace, condition: Condition) -> CycleSet {
   signal = recorded.signal(condition.signal)
 
   // A bus that's tested as a bit would miss its triggers, and the property would seem to pass.
-  if condition.is_bit and signal.runs.first_where(run => not is_bit_value(run.value)) is some(run) {
+  if condition.comparison is :bit
+      and signal.runs.first_where(run => not is_bit_value(run.value)) is some(run) {
     name = condition.signal
     prove recorded.has_value(name, run.value, run.start)
     fail Mistake {
@@ -75,7 +81,10 @@ fn cycles_where(recorded: Trace, condition: Condition) -> CycleSet {
     }
   }
 
-  signal.cycles_with(condition.value)
+  match condition.comparison {
+    :bit | :equal => signal.cycles_with(condition.value)
+    :unequal => signal.cycles_with_other(condition.value)
+  }
 }
 
 // Judges properties against one trace. It looks for each condition once, however many use it.

@@ -68,3 +68,9 @@ test "a verdict doesn't depend on the properties that were judged before it" {
   expect reused.verdict(properties.parse("bit -> bus=1 within 0")).failed == wave(".#..")
   expect reused.verdict(properties.parse("bus -> bit within 1")) fails Mistake { .. }
 }
+
+test "!= is true of any other value, unless the whole value is x or z" {
+  recorded = traces.parse("bus A B x X z Z xx 1x a\nstuck 0*9")
+  expect judge(recorded, properties.parse("bus!=A -> stuck within 0")).failed == wave(".#....###")
+  expect judge(recorded, properties.parse("bus!=x -> stuck within 0")).failed == wave("##....###")
+}
