@@ -7,8 +7,9 @@ import ./cycles { Cycle }
 import ./properties { Property }
 import ./report { Report }
 import ./syntax { Mistake }
+import ./terms { makes_sense }
 import ./traces { Trace }
-import ./verdicts { Judge, Verdict, fails_at, holds, is_triggered, makes_sense }
+import ./verdicts { Judge, Verdict, fails_at, holds, is_triggered }
 
 // Checks a signal trace for properties such as 'req -> gnt within 8', and reports each trigger that
 // got no response in time.

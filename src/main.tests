@@ -340,7 +340,7 @@ test "a trace is refused for a colon that's outside a bit range" with scenarios 
   })
 }
 
-const forms = "SIGNAL, !SIGNAL, SIGNAL=VALUE or SIGNAL!=VALUE"
+const forms = "SIGNAL, !SIGNAL, SIGNAL=VALUE or SIGNAL!=VALUE, alone or in rose() or fell()"
 
 // Each message that quotes what it found, and a file that gives it for a WORD that's malformed.
 table Misplaced | is_trace: Bool | line: Str                   | expected: Str {
@@ -384,5 +384,59 @@ test "the rest of a message isn't cut, and nor is a report" with scenarios {
 
     property = "p{long}: req -> state={long} within 1"
     expect run_command("bus '{property}'").stdout.count(property) == 3
+  })
+}
+
+test "edges and != pass over unknown values" with scenarios {
+  with_tool(() => {
+    write_file("t", "req 1*2 x 0 z 1 0*2\nstate x*2 IDLE RUN*2 Z RUN IDLE\n")
+    write_file(
+      "rules",
+      """
+        up: rose(req) -> state!=IDLE within 1
+        down: fell(req) -> state=RUN within 0
+        low: rose(!req) -> state=RUN within 0
+        left: fell(state=RUN) -> state=IDLE within 0
+        busy: state!=IDLE -> fell(!req) within 2
+        """,
+    )
+    expect run_command("-C 0 -f rules t") == CommandResult {
+      exit_code: 1,
+      stdout: """
+        Checked 8 cycles.
+        FAIL  up: rose(req) -> state!=IDLE within 1  (1 of 2 triggers failed)
+        PASS  down: fell(req) -> state=RUN within 0  (1 trigger)
+        PASS  low: rose(!req) -> state=RUN within 0  (2 triggers)
+        PASS  left: fell(state=RUN) -> state=IDLE within 0  (1 trigger)
+        FAIL  busy: state!=IDLE -> fell(!req) within 2  (3 of 3 triggers failed)
+
+        Trigger at cycle 0 failed at cycle 1: up: rose(req) -> state!=IDLE within 1
+          The next response is at cycle 3, 2 cycles after the deadline.
+          cycle  req  state
+              0  1    x      <- trigger
+              1  1    x      <- deadline
+
+        Trigger at cycle 3 failed at cycle 5: busy: state!=IDLE -> fell(!req) within 2
+          There's no response in the rest of the trace.
+          cycle  state  req
+              3  RUN    0    <- trigger
+            ...
+              5  Z      1    <- deadline
+
+        Trigger at cycle 4 failed at cycle 6: busy: state!=IDLE -> fell(!req) within 2
+          There's no response in the rest of the trace.
+          cycle  state  req
+              4  RUN    z    <- trigger
+            ...
+              6  RUN    0    <- deadline
+
+        Trigger at cycle 6 failed at cycle 8: busy: state!=IDLE -> fell(!req) within 2
+          There's no response, but the trace ends at cycle 7, before the deadline.
+          cycle  state  req
+              6  RUN    0    <- trigger
+            ...
+
+        """,
+    }
   })
 }

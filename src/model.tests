@@ -26,16 +26,16 @@ table Wire | text: Str {
 }
 
 // A test is true of these values, of all that its wire can have.
-table Condition | written: Str         | wire: Wire | values: Str {
-  a_high        | "a"                  | :a         | "1"
-  a_low         | "!a"                 | :a         | "0"
-  a_unknown     | "a=x"                | :a         | "x"
-  a_known       | "a!=x"               | :a         | "0 1"
-  b_high        | "top/b[0]"           | :b         | "1"
-  b_low         | "!top/b[0]"          | :b         | "0"
-  bus_one       | "bus[15:0]=1"        | :bus       | "1"
-  bus_wide      | "bus[15:0]=16'hbeef" | :bus       | "16'hbeef"
-  bus_busy      | "bus[15:0]!=IDLE"    | :bus       | "0 1 16'hbeef"
+table Test  | written: Str         | wire: Wire | values: Str {
+  a_high    | "a"                  | :a         | "1"
+  a_low     | "!a"                 | :a         | "0"
+  a_unknown | "a=x"                | :a         | "x"
+  a_known   | "a!=x"               | :a         | "0 1"
+  b_high    | "top/b[0]"           | :b         | "1"
+  b_low     | "!top/b[0]"          | :b         | "0"
+  bus_one   | "bus[15:0]=1"        | :bus       | "1"
+  bus_wide  | "bus[15:0]=16'hbeef" | :bus       | "16'hbeef"
+  bus_busy  | "bus[15:0]!=IDLE"    | :bus       | "0 1 16'hbeef"
 }
 
 type Length = Int where 1 <= it <= 4
@@ -52,25 +52,55 @@ fn Sample.value(self, wire: Wire) -> Text {
   }
 }
 
-fn Sample.meets(self, condition: Condition) -> Bool {
-  condition.values.words().has(@value(condition.wire))
+fn Sample.passes(self, tested: Test) -> Bool { tested.values.words().has(@value(tested.wire)) }
+
+type Term = level(Test) | rose(Test) | fell(Test)
+
+fn Term.written(self) -> Text {
+  match self {
+    :level(tested) => tested.written
+    :rose(tested) => "rose({tested.written})"
+    :fell(tested) => "fell({tested.written})"
+  }
+}
+
+fn Term.wire(self) -> Wire {
+  match self {
+    :level(tested) | :rose(tested) | :fell(tested) => tested.wire
+  }
+}
+
+fn Term.is_true(self, samples: [Sample], cycle: Int) -> Bool {
+  now = samples[cycle]
+  match self {
+    :level(tested) => now.passes(tested)
+    :rose(tested) => now.passes(tested) and (cycle == 0 or not samples[cycle - 1].passes(tested))
+    :fell(tested) => cycle > 0
+      and samples[cycle - 1].passes(tested)
+      and not now.passes(tested)
+      and now.value(tested.wire).lower_ascii() is not "x" | "z"
+  }
+}
+
+fn Term.cycles(self, samples: [Sample]) -> List<Int> {
+  List.filled_by(samples.size, cycle => cycle).filter(cycle => @is_true(samples, cycle))
 }
 
 // Where a property is given. They're listed in this order.
 type Source = first_file | second_file | command_line
 
-data Promise { is_named: Bool, trigger: Condition, response: Condition, bound: Bound, from: Source }
+data Promise { is_named: Bool, trigger: Term, response: Term, bound: Bound, from: Source }
 
 fn Promise.written(self) -> Text {
   name = if @is_named { "rule[{@bound}:0]: " } else { "" }
-  "{name}{@trigger.written} -> {@response.written} within {@bound}"
+  "{name}{@trigger.written()} -> {@response.written()} within {@bound}"
 }
 
 fn Promise.failed_triggers(self, samples: [Sample]) -> List<Int> {
   var open = List<Int>(), failed = List<Int>()
-  for cycle, sample in samples {
-    if sample.meets(@trigger) { open.push(cycle) }
-    if sample.meets(@response) { open.clear() }
+  for cycle in 0..samples.size {
+    if @trigger.is_true(samples, cycle) { open.push(cycle) }
+    if @response.is_true(samples, cycle) { open.clear() }
     if open.first() == cycle - @bound { failed.push(open.remove(0)) }
   }
 
@@ -78,7 +108,7 @@ fn Promise.failed_triggers(self, samples: [Sample]) -> List<Int> {
 }
 
 fn Promise.summary(self, samples: [Sample], must_trigger: Bool) -> Text {
-  count = samples.count(sample => sample.meets(@trigger))
+  count = @trigger.cycles(samples).size
   failed = @failed_triggers(samples).size
   triggers = count.with_noun("trigger")
   if failed > 0 {
@@ -92,9 +122,9 @@ fn Promise.summary(self, samples: [Sample], must_trigger: Bool) -> Text {
 fn Promise.heading(self, samples: [Sample], t: Int) -> Text {
   deadline = t + @bound
   var heading = "\nTrigger at cycle {t} failed at cycle {deadline}: {@written()}\n  "
-  if samples[t..].find_where(sample => sample.meets(@response)) is some(wait) {
-    delay = (wait - @bound).with_noun("cycle")
-    heading += "The next response is at cycle {t + wait}, {delay} after the deadline.\n"
+  if @response.cycles(samples).first_where(cycle => cycle >= t) is some(late) {
+    delay = (late - deadline).with_noun("cycle")
+    heading += "The next response is at cycle {late}, {delay} after the deadline.\n"
   } else if deadline < samples.size {
     heading += "There's no response in the rest of the trace.\n"
   } else {
@@ -114,8 +144,8 @@ fn cell(samples: [Sample], wire: Wire, text: Str) -> Text {
 
 fn Promise.excerpt(self, samples: [Sample], t: Int, shown: [Wire], context: Int) -> Text {
   deadline = t + @bound
-  var wires: List<Wire> = [@trigger.wire]
-  wires.push_unique(@response.wire)
+  var wires: List<Wire> = [@trigger.wire()]
+  wires.push_unique(@response.wire())
   for wire in shown { wires.push_unique(wire) }
 
   names = wires.map(wire => cell(samples, wire, wire.text)).join("")
@@ -159,7 +189,7 @@ fn expected(
   }
 
   all_answered = failed.all(cycles => cycles.is_empty())
-  all_triggered = promises.all(promise => samples.any(sample => sample.meets(promise.trigger)))
+  all_triggered = promises.all(promise => not promise.trigger.cycles(samples).is_empty())
   is_pass = all_answered and (all_triggered or not must_trigger)
   CommandResult { exit_code: if is_pass { 0 } else { 1 }, stdout }
 }

@@ -8,17 +8,28 @@ pub type Comparison =
   | unequal  // `state!=RUN`
 
 // Compares a signal with a value.
-pub data Condition { signal: Text, comparison: Comparison, value: Text }
+pub data Test { signal: Text, comparison: Comparison, value: Text }
 
-pub data Property { name: Text?, trigger: Condition, response: Condition, bound: Cycle }
+pub type Edge = rose | fell
 
-Condition is Shown {
+// A test, or else `rose(TEST)` or `fell(TEST)`.
+pub data Term { edge: Edge?, test: Test }
+
+pub data Property { name: Text?, trigger: Term, response: Term, bound: Cycle }
+
+Test is Shown {
   fn text(self) -> Text {
     match @comparison {
       :bit => if @value == "1" { @signal } else { "!{@signal}" }
       :equal => "{@signal}={@value}"
       :unequal => "{@signal}!={@value}"
     }
+  }
+}
+
+Term is Shown {
+  fn text(self) -> Text {
+    if @edge is some(edge) { "{edge.name}({@test})" } else { "{@test}" }
   }
 }
 
@@ -29,22 +40,30 @@ pub Property is Shown {
   }
 }
 
-fn parse_condition(word: Str) -> Condition {
-  condition = if word.cut_text("!=") is (signal, some(value)) {
-    Condition { signal, comparison: :unequal, value }
+fn parse_test(word: Str) -> Test? {
+  written = if word.cut_text("!=") is (signal, some(value)) {
+    Test { signal, comparison: :unequal, value }
   } else if word.cut('=') is (signal, some(value)) {
-    Condition { signal, comparison: :equal, value }
+    Test { signal, comparison: :equal, value }
   } else if word.strip_prefix("!") is some(signal) {
-    Condition { signal, comparison: :bit, value: "0" }
+    Test { signal, comparison: :bit, value: "0" }
   } else {
-    Condition { signal: word, comparison: :bit, value: "1" }
+    Test { signal: word, comparison: :bit, value: "1" }
   }
 
-  if not syntax.is_name(condition.signal) or not syntax.is_value(condition.value) {
-    fail syntax.unexpected("SIGNAL, !SIGNAL, SIGNAL=VALUE or SIGNAL!=VALUE", word)
+  if syntax.is_name(written.signal) and syntax.is_value(written.value) { written } else { none }
+}
+
+const term_forms = "SIGNAL, !SIGNAL, SIGNAL=VALUE or SIGNAL!=VALUE, alone or in rose() or fell()"
+
+pub fn parse_term(word: Str) -> Term {
+  if word.strip_suffix(")")?.cut('(') is some((name, some(inside)))
+      and Edge.from_name(name) is some(edge)
+      and parse_test(inside) is some(test) {
+    return Term { edge, test }
   }
 
-  condition
+  Term { edge: none, test: parse_test(word) else fail syntax.unexpected(term_forms, word) }
 }
 
 fn parse_bound(word: Str) -> Cycle {
@@ -69,8 +88,8 @@ pub fn parse(text: Str) -> Property {
 
   Property {
     name,
-    trigger: parse_condition(trigger),
-    response: parse_condition(response),
+    trigger: parse_term(trigger),
+    response: parse_term(response),
     bound: parse_bound(bound),
   }
 }

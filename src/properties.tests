@@ -1,20 +1,23 @@
-const forms = "SIGNAL, !SIGNAL, SIGNAL=VALUE or SIGNAL!=VALUE"
+const forms = "SIGNAL, !SIGNAL, SIGNAL=VALUE or SIGNAL!=VALUE, alone or in rose() or fell()"
 
 fn mistake_in(text: Str) -> Text {
   _ = parse(text) catch e { return e.message }
   "nothing is wrong"
 }
 
+fn level(signal: Text, comparison: Comparison, value: Text) -> Term {
+  Term { edge: none, test: Test { signal, comparison, value } }
+}
+
 test "a property has a trigger, a response, a bound and perhaps a name" {
   expect parse(" wake : !sleep_n->state=RUN  within 8") == Property {
     name: "wake",
-    trigger: Condition { signal: "sleep_n", comparison: :bit, value: "0" },
-    response: Condition { signal: "state", comparison: :equal, value: "RUN" },
+    trigger: level("sleep_n", :bit, "0"),
+    response: level("state", :equal, "RUN"),
     bound: 8,
   }
 
-  expect parse("req -> gnt within 0").trigger
-    == Condition { signal: "req", comparison: :bit, value: "1" }
+  expect parse("req -> gnt within 0").trigger == level("req", :bit, "1")
 }
 
 test "a property is shown as it's written" {
@@ -37,6 +40,29 @@ test "a malformed condition is refused" {
   expect mistake_in("{word} -> b within 3") == "expected {forms}, but found \"{word}\""
 }
 
+test "any test can have an edge, and is shown as it's written" {
+  inside = each("a", "!a", "a[3:0]=5", "a!=-1", "rose", "fell=fell")
+  edge = each(Edge.all)
+  term = parse_term("{edge.name}({inside})")
+  expect term == Term { edge, test: parse_term(inside).test }
+  expect "{term}" == "{edge.name}({inside})"
+}
+
+test "a malformed edge is refused" {
+  word = each(
+    "!rose(a)",
+    "rose()",
+    "rose(a",
+    "rose(a))",
+    "rose(a)=1",
+    "rose(fell(a))",
+    "Rose(a)",
+    "(a)",
+    "a)",
+  )
+  expect mistake_in("{word} -> b within 3") == "expected {forms}, but found \"{word}\""
+}
+
 test "a bound that's out of range is refused" {
   word = each("-1", "x", "1.5", "1000000000000000001", "99999999999999999999")
   expect mistake_in("a -> b within {word}")
@@ -56,15 +82,15 @@ test "a property's name ends at the first colon that's outside a bit range" {
   prefix = if name is some(written) { written + each(":", " : ") } else { "" }
   expect parse("{prefix}addr[3:0]=5->!en[0:0] within 2") == Property {
     name,
-    trigger: Condition { signal: "addr[3:0]", comparison: :equal, value: "5" },
-    response: Condition { signal: "en[0:0]", comparison: :bit, value: "0" },
+    trigger: level("addr[3:0]", :equal, "5"),
+    response: level("en[0:0]", :bit, "0"),
     bound: 2,
   }
 }
 
 test "a colon in brackets that aren't a bit range still ends the name" {
   expect parse("p[3:a] -> b within 1").name == "p[3"
-  expect parse("p[3:]a -> b within 1").trigger.signal == "]a"
+  expect parse("p[3:]a -> b within 1").trigger.test.signal == "]a"
   expect mistake_in("a[1:0] -> top:b within 1")
     == "expected a property's name, but found \"a[1:0] -> top\""
 }

@@ -18,8 +18,8 @@ pub type Report {
   claim every index, layout in @layouts {
     property = @results[index].property
     identical(layout.recorded, @recorded)
-      and layout.shows(property.trigger.signal)
-      and layout.shows(property.response.signal)
+      and layout.shows(property.trigger.test.signal)
+      and layout.shows(property.response.test.signal)
   }
 
 // Every property's tables have these signals, and this many cycles of context.
@@ -49,14 +49,17 @@ pub fn Report.new(
   // It only fails if a signal that it has to show is missing.
   claim if fails {
     (any name in also_shown { not recorded.has_signal(name) }) or any verdict in results {
-      not recorded.has_signal(verdict.property.trigger.signal)
-        or not recorded.has_signal(verdict.property.response.signal)
+      not recorded.has_signal(verdict.property.trigger.test.signal)
+        or not recorded.has_signal(verdict.property.response.test.signal)
     }
   }
 
   var layouts = List<Layout>()
   for verdict in results {
-    var names: List<Text> = [verdict.property.trigger.signal, verdict.property.response.signal]
+    var names: List<Text> = [
+      verdict.property.trigger.test.signal,
+      verdict.property.response.test.signal,
+    ]
     names.extend(also_shown)
     layouts.push(Layout(recorded, names, context))
   }

@@ -1,9 +1,8 @@
 // Judges a property against a trace.
 import ./checker
 import ./cycles { CycleSet }
-import ./properties { Condition, Property }
-import ./signals
-import ./syntax { Mistake }
+import ./properties { Property, Term }
+import ./terms { makes_sense }
 import ./traces { Trace }
 
 pub data Verdict {
@@ -13,12 +12,8 @@ pub data Verdict {
   failed: CycleSet,
 }
 
-pub spec fn holds(recorded: Trace, condition: Condition, cycle: Int) -> Bool {
-  has_value = recorded.has_value(condition.signal, condition.value, cycle)
-  match condition.comparison {
-    :bit | :equal => has_value
-    :unequal => recorded.is_known(condition.signal, cycle) and not has_value
-  }
+pub spec fn holds(recorded: Trace, term: Term, cycle: Int) -> Bool {
+  terms.is_true(recorded, term, cycle)
 }
 
 // The rule from SPEC.md, in terms of the trace itself.
@@ -48,51 +43,11 @@ pub spec fn Verdict.is_true_of(self, recorded: Trace) -> Bool {
     })
 }
 
-spec fn is_always_bit(recorded: Trace, name: Str) -> Bool {
-  every value: Text, cycle: Int {
-    if recorded.has_value(name, value, cycle) { value is "0" | "1" | "x" | "z" | "X" | "Z" }
-  }
-}
-
-// The signal is in the trace, and if it's tested as a bit, it's one in every cycle.
-pub spec fn makes_sense(recorded: Trace, condition: Condition) -> Bool {
-  opaque
-  recorded.has_signal(condition.signal)
-    and (condition.comparison is not :bit or is_always_bit(recorded, condition.signal))
-}
-
-fn is_bit_value(value: Str) -> Bool { value is "0" | "1" or signals.is_unknown(value) }
-
-fn cycles_where(recorded: Trace, condition: Condition) -> CycleSet {
-  claim succeeds == makes_sense(recorded, condition)
-  claim if succeeds {
-    every cycle: Int { result.has(cycle) == holds(recorded, condition, cycle) }
-  }
-
-  signal = recorded.signal(condition.signal)
-
-  // A bus that's tested as a bit would miss its triggers, and the property would seem to pass.
-  if condition.comparison is :bit
-      and signal.runs.first_where(run => not is_bit_value(run.value)) is some(run) {
-    name = condition.signal
-    prove recorded.has_value(name, run.value, run.start)
-    fail Mistake {
-      message: "{name} is {run.value} at cycle {run.start}, so it isn't a bit: write {name}=VALUE",
-    }
-  }
-
-  match condition.comparison {
-    :bit | :equal => signal.cycles_with(condition.value)
-    :unequal => signal.cycles_with_other(condition.value)
-  }
-}
-
-// Judges properties against one trace. It looks for each condition once, however many use it.
-pub type Judge { pub readonly recorded: read Trace, found: Map<Condition, Frozen<CycleSet>> }
-  claim every condition, cycles in @found {
-    makes_sense(@recorded, condition) and every cycle: Int {
-      cycles.value.has(cycle) == holds(@recorded, condition, cycle)
-    }
+// Judges properties against one trace. It looks for each term once, however many use it.
+pub type Judge { pub readonly recorded: read Trace, found: Map<Term, Frozen<CycleSet>> }
+  claim every term, cycles in @found {
+    makes_sense(@recorded, term)
+      and every cycle: Int { cycles.value.has(cycle) == holds(@recorded, term, cycle) }
   }
 
 pub fn Judge.new(recorded: Trace) -> Judge {
@@ -101,18 +56,16 @@ pub fn Judge.new(recorded: Trace) -> Judge {
   Judge { recorded, found: Map() }
 }
 
-fn Judge.cycles(edit self, condition: Condition) -> Frozen<CycleSet> {
+fn Judge.cycles(edit self, term: Term) -> Frozen<CycleSet> {
   claim identical(@recorded, old @recorded)
-  claim succeeds == makes_sense(@recorded, condition)
+  claim succeeds == makes_sense(@recorded, term)
   claim if succeeds {
-    every cycle: Int {
-      result.value.has(cycle) == holds(@recorded, condition, cycle)
-    }
+    every cycle: Int { result.value.has(cycle) == holds(@recorded, term, cycle) }
   }
 
-  if @found.get(condition) is some(known) { return known }
-  cycles = Frozen.of(cycles_where(@recorded, condition))
-  @found[condition] = cycles
+  if @found.get(term) is some(known) { return known }
+  cycles = Frozen.of(terms.cycles_where(@recorded, term))
+  @found[term] = cycles
   cycles
 }
 

@@ -1,3 +1,4 @@
+import ./syntax { Mistake }
 import ./waves { wave }
 
 fn judge(recorded: Trace, property: Property) -> Verdict {
