@@ -1,9 +1,5 @@
 import ./cycles { Span, max_cycles }
-import ./waves { wave }
-
-fn wave_of_bits(bits: Int) -> CycleSet {
-  wave(List.filled_by(6, cycle => if ((bits >> cycle) & 1) == 1 { "#" } else { "." }).join(""))
-}
+import ./waves { wave_of_bits }
 
 test "every trace of six cycles gets the same verdicts as it does one cycle at a time" {
   waves = List.filled_by(64, bits => wave_of_bits(bits))

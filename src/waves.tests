@@ -9,3 +9,8 @@ pub fn wave(picture: Text) -> CycleSet {
 
   set
 }
+
+// The lowest bit is cycle 0, and there are six cycles.
+pub fn wave_of_bits(bits: Int) -> CycleSet {
+  wave(List.filled_by(6, cycle => if ((bits >> cycle) & 1) == 1 { "#" } else { "." }).join(""))
+}

@@ -1,0 +1,36 @@
+import ./waves { wave, wave_of_bits }
+
+test "every three sets of five cycles combine as their bits do" {
+  waves = List.filled_by(32, bits => Frozen.of(wave_of_bits(bits)))
+  for a in 0..32 {
+    for b in 0..32 {
+      for c in 0..32 {
+        parts: List<Frozen<CycleSet>> = [waves[a], waves[b], waves[c]]
+        expect intersection(parts) == waves[a & b & c].value
+        expect Union { parts }.merged() == waves[a | b | c]
+      }
+    }
+  }
+}
+
+test "a union's next span is the earliest of any part's, and doesn't begin too soon" {
+  either = Union { parts: [Frozen.of(wave("....##..#")), Frozen.of(wave(".##...#"))] }
+  expect either.span_from(0) == Span { start: 1, end: 3 }
+  expect either.span_from(2) == Span { start: 2, end: 3 }
+  expect either.span_from(3) == Span { start: 4, end: 6 }
+  expect either.span_from(9) is none
+}
+
+test "a union of no parts has no cycles" {
+  expect Union { parts: [] }.span_from(0) is none
+  expect Union { parts: [] }.merged().value == CycleSet()
+}
+
+test "the longest sets are combined at once" {
+  var early = CycleSet(), late = CycleSet()
+  early.add(0, max_cycles - 1)
+  late.add(1, max_cycles)
+  parts: List<Frozen<CycleSet>> = [Frozen.of(late), Frozen.of(early)]
+  expect intersection(parts).spans == [Span { start: 1, end: max_cycles - 1 }]
+  expect Union { parts }.merged().value.spans == [Span { start: 0, end: max_cycles }]
+}
