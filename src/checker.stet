@@ -1,5 +1,6 @@
 // The checker that the command runs. Its work depends on how often the signals change, and not on
 // the number of cycles or on the bound.
+import ./combined { Union }
 import ./cycles { Cycle, CycleSet, with_span }
 import ./plain { is_violated }
 
@@ -7,7 +8,7 @@ import ./plain { is_violated }
 data Stretch { end: Cycle, is_failing: Bool }
 
 // Returns the verdict at cycle `start`, and how far it's sure to stay the same.
-fn stretch_from(triggers: CycleSet, responses: CycleSet, bound: Cycle, start: Cycle) -> Stretch {
+fn stretch_from(triggers: CycleSet, responses: Union, bound: Cycle, start: Cycle) -> Stretch {
   require start < triggers.end()
   claim start < result.end <= triggers.end()
   claim every t in start..result.end {
@@ -30,7 +31,7 @@ fn stretch_from(triggers: CycleSet, responses: CycleSet, bound: Cycle, start: Cy
 }
 
 // Returns the cycles of the triggers that have no response within `bound` cycles.
-pub fn failed_triggers(triggers: CycleSet, responses: CycleSet, bound: Cycle) -> CycleSet {
+pub fn failed_triggers(triggers: CycleSet, responses: Union, bound: Cycle) -> CycleSet {
   claim same as plain.failed_triggers
   claim every t: Int { result.has(t) == is_violated(triggers, responses, bound, t) }
 

@@ -3,13 +3,13 @@ import cli
 import io
 import system
 import user
+import ./conditions { Finder, holds }
 import ./cycles { Cycle }
 import ./properties { Property }
 import ./report { Report }
 import ./syntax { Mistake }
-import ./terms { makes_sense }
 import ./traces { Trace }
-import ./verdicts { Judge, Verdict, fails_at, holds, is_triggered }
+import ./verdicts { Verdict, fails_at, is_triggered, makes_sense }
 
 // Checks a signal trace for properties such as 'req -> gnt within 8', and reports each trigger that
 // got no response in time.
@@ -113,17 +113,17 @@ fn read_properties(options: Options) -> List<Property> {
 }
 
 fn judge_all(recorded: Trace, wanted: [Property]) -> List<Verdict> {
-  claim succeeds == every property in wanted {
-    makes_sense(recorded, property.trigger) and makes_sense(recorded, property.response)
-  }
+  claim succeeds == every property in wanted { makes_sense(recorded, property) }
 
   claim if succeeds {
     result.map(verdict => verdict.property) == wanted
       and every verdict in result { verdict.is_true_of(recorded) }
   }
 
-  var judge = Judge(recorded)
-  wanted.map(property => judge.verdict(property) catch e { fail refusal("'{property}'", e) })
+  var finder = Finder(recorded)
+  wanted.map(property => verdicts.judge(edit finder, property) catch e {
+    fail refusal("'{property}'", e)
+  })
 }
 
 // The report is written only as fast as the pager reads it, and quitting the pager stops it.

@@ -440,3 +440,38 @@ test "edges and != pass over unknown values" with scenarios {
     }
   })
 }
+
+test "a cycle is one trigger however many terms are true, and a signal has one column"
+    with scenarios {
+  with_tool(() => {
+    write_file(
+      "t",
+      """
+        a   1 0 0 1 0 0
+        b   0 1 1 1 0 0
+        c   0 0 1 1 1 0
+        ack 0 1 0 1 0 0
+        err 1 0 0 0 0 0
+        id  7*6
+        """,
+    )
+    expect run_command("-C 0 -s id -s b t 'a||b&&c->err||ack&&!a within 0'") == CommandResult {
+      exit_code: 1,
+      stdout: """
+        Checked 6 cycles.
+        FAIL  a || b && c -> err || ack && !a within 0  (2 of 3 triggers failed)
+
+        Trigger at cycle 2 failed at cycle 2: a || b && c -> err || ack && !a within 0
+          There's no response in the rest of the trace.
+          cycle  a  b  c  err  ack  id
+              2  0  1  1  0    0    7   <- trigger and deadline
+
+        Trigger at cycle 3 failed at cycle 3: a || b && c -> err || ack && !a within 0
+          There's no response in the rest of the trace.
+          cycle  a  b  c  err  ack  id
+              3  1  1  1  0    1    7   <- trigger and deadline
+
+        """,
+    }
+  })
+}

@@ -82,14 +82,41 @@ fn Term.is_true(self, samples: [Sample], cycle: Int) -> Bool {
   }
 }
 
-fn Term.cycles(self, samples: [Sample]) -> List<Int> {
+type Joint = both | either
+type Rest = List<(Joint, Term)> where it.size <= 3
+
+data Condition { first: Term, rest: Rest }
+
+fn Condition.written(self) -> Text {
+  var written = @first.written()
+  for (joint, term) in @rest {
+    written += " {if joint is :both { "&&" } else { "||" }} {term.written()}"
+  }
+
+  written
+}
+
+fn Condition.wires(self) -> List<Wire> { [@first.wire()] + @rest.map(((_, term)) => term.wire()) }
+
+// Reads from the left. It's true as soon as an || follows terms that were all true.
+fn Condition.is_true(self, samples: [Sample], cycle: Int) -> Bool {
+  var so_far = @first.is_true(samples, cycle)
+  for (joint, term) in @rest {
+    if joint is :either and so_far { return true }
+    so_far = (joint is :either or so_far) and term.is_true(samples, cycle)
+  }
+
+  so_far
+}
+
+fn Condition.cycles(self, samples: [Sample]) -> List<Int> {
   List.filled_by(samples.size, cycle => cycle).filter(cycle => @is_true(samples, cycle))
 }
 
 // Where a property is given. They're listed in this order.
 type Source = first_file | second_file | command_line
 
-data Promise { is_named: Bool, trigger: Term, response: Term, bound: Bound, from: Source }
+data Promise { is_named: Bool, trigger: Condition, response: Condition, bound: Bound, from: Source }
 
 fn Promise.written(self) -> Text {
   name = if @is_named { "rule[{@bound}:0]: " } else { "" }
@@ -144,9 +171,8 @@ fn cell(samples: [Sample], wire: Wire, text: Str) -> Text {
 
 fn Promise.excerpt(self, samples: [Sample], t: Int, shown: [Wire], context: Int) -> Text {
   deadline = t + @bound
-  var wires: List<Wire> = [@trigger.wire()]
-  wires.push_unique(@response.wire())
-  for wire in shown { wires.push_unique(wire) }
+  var wires = List<Wire>()
+  for wire in @trigger.wires() + @response.wires() + shown { wires.push_unique(wire) }
 
   names = wires.map(wire => cell(samples, wire, wire.text)).join("")
   var excerpt = "  cycle{names.trim_end()}\n"

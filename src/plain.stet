@@ -1,9 +1,10 @@
 // The rule from SPEC.md, and a checker that applies it one cycle at a time. The command never runs
 // this checker. It's the standard that the run-skipping one is held to.
+import ./combined { Union }
 import ./cycles { Cycle, CycleSet }
 
 // A trigger at cycle t is violated exactly when no response occurs in cycles t through t + bound.
-pub spec fn is_violated(triggers: CycleSet, responses: CycleSet, bound: Int, t: Int) -> Bool {
+pub spec fn is_violated(triggers: CycleSet, responses: Union, bound: Int, t: Int) -> Bool {
   triggers.has(t) and every cycle in t..t + bound + 1 { not responses.has(cycle) }
 }
 
@@ -13,18 +14,24 @@ fn occurs(events: CycleSet, cycle: Int) -> Bool {
   events.spans.any(span => span.start <= cycle < span.end)
 }
 
-pub fn is_answered(responses: CycleSet, t: Cycle, bound: Cycle) -> Bool {
+fn occurs_in_any(events: Union, cycle: Int) -> Bool {
+  claim result == events.has(cycle)
+
+  events.parts.any(part => occurs(part.value, cycle))
+}
+
+pub fn is_answered(responses: Union, t: Cycle, bound: Cycle) -> Bool {
   claim result == any cycle in t..t + bound + 1 { responses.has(cycle) }
 
   for cycle in t..t + bound + 1 {
-    if occurs(responses, cycle) { return true }
+    if occurs_in_any(responses, cycle) { return true }
   }
 
   false
 }
 
 // Returns the cycles of the triggers that are violated.
-pub fn failed_triggers(triggers: CycleSet, responses: CycleSet, bound: Cycle) -> CycleSet {
+pub fn failed_triggers(triggers: CycleSet, responses: Union, bound: Cycle) -> CycleSet {
   claim every t: Int { result.has(t) == is_violated(triggers, responses, bound, t) }
   claim never panics
   claim terminates

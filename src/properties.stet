@@ -15,7 +15,43 @@ pub type Edge = rose | fell
 // A test, or else `rose(TEST)` or `fell(TEST)`.
 pub data Term { edge: Edge?, test: Test }
 
-pub data Property { name: Text?, trigger: Term, response: Term, bound: Cycle }
+// Terms that are joined by `&&`.
+pub type Alternative = List<Term> where it.size > 0
+
+// Alternatives that are joined by `||`.
+pub data Condition { alternatives: List<Alternative> }
+
+pub data Property { name: Text?, trigger: Condition, response: Condition, bound: Cycle }
+
+spec fn Condition.mentions(self, signal: Str) -> Bool {
+  any alternative in @alternatives {
+    any term in alternative { term.test.signal == signal }
+  }
+}
+
+pub spec fn Property.mentions(self, signal: Str) -> Bool {
+  @trigger.mentions(signal) or @response.mentions(signal)
+}
+
+fn Condition.add_signals(self, edit names: List<Text>) {
+  claim every name: Text {
+    names.has(name) == ((old names).has(name) or @mentions(name))
+  }
+
+  for alternative in @alternatives {
+    for term in alternative { names.push(term.test.signal) }
+  }
+}
+
+// Returns each term's signal, in the order that they're written.
+pub fn Property.signals(self) -> List<Text> {
+  claim every name: Text { result.has(name) == @mentions(name) }
+
+  var names = List<Text>()
+  @trigger.add_signals(edit names)
+  @response.add_signals(edit names)
+  names
+}
 
 Test is Shown {
   fn text(self) -> Text {
@@ -30,6 +66,12 @@ Test is Shown {
 Term is Shown {
   fn text(self) -> Text {
     if @edge is some(edge) { "{edge.name}({@test})" } else { "{@test}" }
+  }
+}
+
+Condition is Shown {
+  fn text(self) -> Text {
+    @alternatives.map(alternative => alternative.map(term => "{term}").join(" && ")).join(" || ")
   }
 }
 
@@ -66,6 +108,28 @@ pub fn parse_term(word: Str) -> Term {
   Term { edge: none, test: parse_test(word) else fail syntax.unexpected(term_forms, word) }
 }
 
+// Splits off the words of a condition, which are one word and then another after each operator.
+// Only its position makes a word a term, so no word is reserved.
+fn cut_condition(words: [Str]) -> ([Str], [Str]) {
+  var end = min(1, words.size)
+  while end + 1 < words.size and words[end] is "&&" | "||" { end += 2 }
+  (words[..end], words[end..])
+}
+
+fn parse_condition(words: [Str]) -> Condition {
+  var alternatives = List<Alternative>()
+  for at in 0..words.size by 2 {
+    term = parse_term(words[at])
+    if edit alternatives.last() is some(last) and words[at - 1] == "&&" {
+      last.push(term)
+    } else {
+      alternatives.push([term])
+    }
+  }
+
+  Condition { alternatives }
+}
+
 fn parse_bound(word: Str) -> Cycle {
   if word.parse_digits(10) is some(bound) and bound <= max_cycles { return bound }
   fail syntax.unexpected("a bound from 0 to {max_cycles}", word)
@@ -80,16 +144,21 @@ fn cut_name(text: Str) -> (Text?, Str) {
   (name, text[colon + 1..])
 }
 
+fn misshapen() -> Mistake { Mistake { message: "expected TRIGGER -> RESPONSE within N" } }
+
 pub fn parse(text: Str) -> Property {
   (name, promise) = cut_name(text)
-  spaced = promise.replace("->", " -> ")
-  [trigger, "->", response, "within", bound] = spaced.words().list()
-    else fail Mistake { message: "expected TRIGGER -> RESPONSE within N" }
+  spaced = promise.replace("->", " -> ").replace("&&", " && ").replace("||", " || ")
+  words = spaced.words().list()
+  (trigger, after_trigger) = cut_condition(words)
+  ["->", ..] = after_trigger else fail misshapen()
+  (response, after_response) = cut_condition(after_trigger[1..])
+  ["within", bound] = after_response else fail misshapen()
 
   Property {
     name,
-    trigger: parse_term(trigger),
-    response: parse_term(response),
+    trigger: parse_condition(trigger),
+    response: parse_condition(response),
     bound: parse_bound(bound),
   }
 }

@@ -5,8 +5,8 @@ fn mistake_in(text: Str) -> Text {
   "nothing is wrong"
 }
 
-fn level(signal: Text, comparison: Comparison, value: Text) -> Term {
-  Term { edge: none, test: Test { signal, comparison, value } }
+fn level(signal: Text, comparison: Comparison, value: Text) -> Condition {
+  Condition { alternatives: [[Term { edge: none, test: Test { signal, comparison, value } }]] }
 }
 
 test "a property has a trigger, a response, a bound and perhaps a name" {
@@ -63,6 +63,38 @@ test "a malformed edge is refused" {
   expect mistake_in("{word} -> b within 3") == "expected {forms}, but found \"{word}\""
 }
 
+test "&& binds tighter than ||, with or without spaces" {
+  (both, either) = each(("&&", "||"), (" && ", " || "), ("\t&&", "||  "))
+  property = parse("a{either}b=-{both}!c{both}rose(d){either}e->f{both}g within 1")
+  expect property.trigger.alternatives.map(terms => terms.map(term => "{term}"))
+    == [["a"], ["b=-", "!c", "rose(d)"], ["e"]]
+  expect "{property}" == "a || b=- && !c && rose(d) || e -> f && g within 1"
+}
+
+test "terms that are joined any other way are refused" {
+  condition = each(
+    "(a || b) && c",
+    "(a&&b)",
+    "rose(a&&b)",
+    "rose( a )",
+    "rose (a)",
+    "! a",
+    "a != 1",
+    "a b",
+    "a & b",
+    "a | b",
+    "a&&&b",
+    "a|||b",
+    "a&&||b",
+    "a && && && b",
+    "a &&",
+    "|| a",
+    "&&",
+    "a and b",
+  )
+  expect parse(each("{condition} -> c within 1", "c -> {condition} within 1")) fails Mistake { .. }
+}
+
 test "a bound that's out of range is refused" {
   word = each("-1", "x", "1.5", "1000000000000000001", "99999999999999999999")
   expect mistake_in("a -> b within {word}")
@@ -90,7 +122,7 @@ test "a property's name ends at the first colon that's outside a bit range" {
 
 test "a colon in brackets that aren't a bit range still ends the name" {
   expect parse("p[3:a] -> b within 1").name == "p[3"
-  expect parse("p[3:]a -> b within 1").trigger.test.signal == "]a"
+  expect parse("p[3:]a -> b within 1").trigger == level("]a", :bit, "1")
   expect mistake_in("a[1:0] -> top:b within 1")
     == "expected a property's name, but found \"a[1:0] -> top\""
 }

@@ -1,9 +1,10 @@
 // Words the report.
-import ./cycles { Cycle }
+import ./conditions { holds }
+import ./cycles { Cycle, Span }
 import ./excerpts { Layout }
 import ./properties { Property }
 import ./traces { Trace }
-import ./verdicts { Verdict, fails_at, holds }
+import ./verdicts { Verdict, fails_at }
 import ./violations { Queue, Violation }
 
 // There's one layout for each verdict.
@@ -17,9 +18,9 @@ pub type Report {
   claim @layouts.size == @results.size
   claim every index, layout in @layouts {
     property = @results[index].property
-    identical(layout.recorded, @recorded)
-      and layout.shows(property.trigger.test.signal)
-      and layout.shows(property.response.test.signal)
+    identical(layout.recorded, @recorded) and every name: Text {
+      if property.mentions(name) { layout.shows(name) }
+    }
   }
 
 // Every property's tables have these signals, and this many cycles of context.
@@ -49,17 +50,15 @@ pub fn Report.new(
   // It only fails if a signal that it has to show is missing.
   claim if fails {
     (any name in also_shown { not recorded.has_signal(name) }) or any verdict in results {
-      not recorded.has_signal(verdict.property.trigger.test.signal)
-        or not recorded.has_signal(verdict.property.response.test.signal)
+      any name: Text {
+        verdict.property.mentions(name) and not recorded.has_signal(name)
+      }
     }
   }
 
   var layouts = List<Layout>()
   for verdict in results {
-    var names: List<Text> = [
-      verdict.property.trigger.test.signal,
-      verdict.property.response.test.signal,
-    ]
+    var names = verdict.property.signals()
     names.extend(also_shown)
     layouts.push(Layout(recorded, names, context))
   }
@@ -142,7 +141,7 @@ fn explanation(recorded: Trace, verdict: Verdict, violation: Violation) -> Text 
   }
 
   last_cycle = recorded.cycle_count - 1
-  if verdict.responses.value.first_from(violation.trigger) is some(late) {
+  if verdict.responses.span_from(violation.trigger) is some(Span { start: late, .. }) {
     delay = (late - violation.deadline).with_noun("cycle")
     "The next response is at cycle {late}, {delay} after the deadline."
   } else if last_cycle < violation.deadline {

@@ -1,19 +1,17 @@
 // Judges a property against a trace.
 import ./checker
+import ./combined { Union }
+import ./conditions { Finder, holds }
 import ./cycles { CycleSet }
-import ./properties { Property, Term }
-import ./terms { makes_sense }
+import ./properties { Property }
 import ./traces { Trace }
 
-pub data Verdict {
-  property: Property,
-  trigger_count: Int,
-  responses: Frozen<CycleSet>,  // Properties with the same response share this.
-  failed: CycleSet,
-}
+pub data Verdict { property: Property, trigger_count: Int, responses: Union, failed: CycleSet }
 
-pub spec fn holds(recorded: Trace, term: Term, cycle: Int) -> Bool {
-  terms.is_true(recorded, term, cycle)
+// Every term has a signal that's in the trace, and none tests a bus as a bit.
+pub spec fn makes_sense(recorded: Trace, property: Property) -> Bool {
+  conditions.makes_sense(recorded, property.trigger)
+    and conditions.makes_sense(recorded, property.response)
 }
 
 // The rule from SPEC.md, in terms of the trace itself.
@@ -38,63 +36,35 @@ pub spec fn failures_in(recorded: Trace, property: Property) -> Int {
 pub spec fn Verdict.is_true_of(self, recorded: Trace) -> Bool {
   @trigger_count == triggers_in(recorded, @property)
     and (every t: Int { @failed.has(t) == fails_at(recorded, @property, t) })
-    and (every t: Int {
-      @responses.value.has(t) == holds(recorded, @property.response, t)
-    })
+    and (every t: Int { @responses.has(t) == holds(recorded, @property.response, t) })
 }
 
-// Judges properties against one trace. It looks for each term once, however many use it.
-pub type Judge { pub readonly recorded: read Trace, found: Map<Term, Frozen<CycleSet>> }
-  claim every term, cycles in @found {
-    makes_sense(@recorded, term)
-      and every cycle: Int { cycles.value.has(cycle) == holds(@recorded, term, cycle) }
-  }
-
-pub fn Judge.new(recorded: Trace) -> Judge {
-  claim identical(result.recorded, recorded)
-
-  Judge { recorded, found: Map() }
-}
-
-fn Judge.cycles(edit self, term: Term) -> Frozen<CycleSet> {
-  claim identical(@recorded, old @recorded)
-  claim succeeds == makes_sense(@recorded, term)
-  claim if succeeds {
-    every cycle: Int { result.value.has(cycle) == holds(@recorded, term, cycle) }
-  }
-
-  if @found.get(term) is some(known) { return known }
-  cycles = Frozen.of(terms.cycles_where(@recorded, term))
-  @found[term] = cycles
-  cycles
-}
-
-pub fn Judge.verdict(edit self, property: Property) -> Verdict {
-  claim identical(@recorded, old @recorded)
+pub fn judge(edit finder: Finder, property: Property) -> Verdict {
+  claim identical(finder.recorded, old finder.recorded)
 
   // A property is refused for a missing signal, or a bus that's tested as a bit, and nothing else.
-  claim succeeds
-    == (makes_sense(@recorded, property.trigger) and makes_sense(@recorded, property.response))
+  claim succeeds == makes_sense(finder.recorded, property)
 
   claim if succeeds { result.property == property }
-  claim if succeeds { result.is_true_of(@recorded) }
+  claim if succeeds { result.is_true_of(finder.recorded) }
 
   // A trigger at cycle t fails exactly when no response occurs in cycles t through t + bound.
   claim if succeeds {
     every t: Int {
       result.failed.has(t)
-        == (holds(@recorded, property.trigger, t) and every cycle in t..t + property.bound + 1 {
-          not holds(@recorded, property.response, cycle)
-        })
+        == (holds(finder.recorded, property.trigger, t)
+          and every cycle in t..t + property.bound + 1 {
+            not holds(finder.recorded, property.response, cycle)
+          })
     }
   }
 
   // A trigger that passes has a response of its own, which is neither too early nor too late.
   claim if succeeds {
     every t: Int {
-      if holds(@recorded, property.trigger, t) and not result.failed.has(t) {
+      if holds(finder.recorded, property.trigger, t) and not result.failed.has(t) {
         any cycle: Int {
-          holds(@recorded, property.response, cycle) and 0 <= cycle - t <= property.bound
+          holds(finder.recorded, property.response, cycle) and 0 <= cycle - t <= property.bound
         }
       }
     }
@@ -103,16 +73,16 @@ pub fn Judge.verdict(edit self, property: Property) -> Verdict {
   // Nothing is reported at a cycle that isn't in the trace.
   claim if succeeds {
     every t: Int {
-      if result.failed.has(t) { 0 <= t < @recorded.cycle_count }
+      if result.failed.has(t) { 0 <= t < finder.recorded.cycle_count }
     }
   }
 
-  triggers = @cycles(property.trigger)
-  responses = @cycles(property.response)
-  failed = checker.failed_triggers(triggers.value, responses.value, property.bound)
+  triggers = finder.cycles(property.trigger).merged()
+  responses = finder.cycles(property.response)
+  failed = checker.failed_triggers(triggers.value, responses, property.bound)
 
   // Every trigger is inside the trace, so counting up to its end counts them all.
-  prove triggers.value.end() <= @recorded.cycle_count
+  prove triggers.value.end() <= finder.recorded.cycle_count
 
   Verdict { property, trigger_count: triggers.value.count(), responses, failed }
 }

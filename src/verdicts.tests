@@ -1,9 +1,9 @@
 import ./syntax { Mistake }
 import ./waves { wave }
 
-fn judge(recorded: Trace, property: Property) -> Verdict {
-  var fresh = Judge(recorded)
-  fresh.verdict(property)
+fn judged(recorded: Trace, property: Property) -> Verdict {
+  var fresh = Finder(recorded)
+  judge(edit fresh, property)
 }
 
 fn verdict(property: Str) -> Verdict {
@@ -12,7 +12,7 @@ fn verdict(property: Str) -> Verdict {
     gnt    0 1 0 z x 0
     state  IDLE*2 RUN*2 IDLE 1
     """)
-  judge(recorded, properties.parse(property))
+  judged(recorded, properties.parse(property))
 }
 
 test "an unknown bit is neither a trigger nor a response" {
@@ -43,7 +43,7 @@ test "a bus is refused as a bit, however late it shows that it's a bus" {
   recorded = traces.parse("bus 0 1*8 x {value} 0\nbit 0*12")
   bus = each("bus", "!bus")
   property = properties.parse(each("{bus} -> bit within 1", "bit -> {bus} within 1"))
-  expect judge(recorded, property) fails Mistake {
+  expect judged(recorded, property) fails Mistake {
     message: "bus is {value} at cycle 10, so it isn't a bit: write bus=VALUE",
     ..,
   }
@@ -51,27 +51,49 @@ test "a bus is refused as a bit, however late it shows that it's a bus" {
 
 test "a bit can be x or z in either case, and is then neither 1 nor 0" {
   recorded = traces.parse("bit 1 x X z Z 0\nstuck 0*6")
-  expect judge(recorded, properties.parse("bit -> stuck within 0")).failed == wave("#.....")
-  expect judge(recorded, properties.parse("!bit -> stuck within 0")).failed == wave(".....#")
+  expect judged(recorded, properties.parse("bit -> stuck within 0")).failed == wave("#.....")
+  expect judged(recorded, properties.parse("!bit -> stuck within 0")).failed == wave(".....#")
 }
 
 test "names and values are compared as they're spelled" {
   recorded = traces.parse("bus 16 0x10 016 a A\nBUS 0*5")
-  expect judge(recorded, properties.parse("bus=16 -> BUS within 0")).failed == wave("#....")
-  expect judge(recorded, properties.parse("bus=A -> BUS within 0")).failed == wave("....#")
+  expect judged(recorded, properties.parse("bus=16 -> BUS within 0")).failed == wave("#....")
+  expect judged(recorded, properties.parse("bus=A -> BUS within 0")).failed == wave("....#")
 }
 
 test "a verdict doesn't depend on the properties that were judged before it" {
   recorded = traces.parse("bus 1 2 1 0\nbit 0 1 0 0")
-  var reused = Judge(recorded)
-  expect reused.verdict(properties.parse("bus=1 -> bit within 1")).failed == wave("..#.")
-  expect reused.verdict(properties.parse("bus=1 -> !bit within 0")).failed == wave("....")
-  expect reused.verdict(properties.parse("bit -> bus=1 within 0")).failed == wave(".#..")
-  expect reused.verdict(properties.parse("bus -> bit within 1")) fails Mistake { .. }
+  var reused = Finder(recorded)
+  expect judge(edit reused, properties.parse("bus=1 -> bit within 1")).failed == wave("..#.")
+  expect judge(edit reused, properties.parse("bus=1 -> !bit within 0")).failed == wave("....")
+  expect judge(edit reused, properties.parse("bit -> bus=1 within 0")).failed == wave(".#..")
+  expect judge(edit reused, properties.parse("bus -> bit within 1")) fails Mistake { .. }
 }
 
 test "!= is true of any other value, unless the whole value is x or z" {
   recorded = traces.parse("bus A B x X z Z xx 1x a\nstuck 0*9")
-  expect judge(recorded, properties.parse("bus!=A -> stuck within 0")).failed == wave(".#....###")
-  expect judge(recorded, properties.parse("bus!=x -> stuck within 0")).failed == wave("##....###")
+  expect judged(recorded, properties.parse("bus!=A -> stuck within 0")).failed == wave(".#....###")
+  expect judged(recorded, properties.parse("bus!=x -> stuck within 0")).failed == wave("##....###")
+}
+
+test "a term that makes no sense is refused, even if it can't affect the verdict" {
+  wrong = each("flush", "flush!=1", "rose(state)", "fell(!state)")
+  condition = each("req && !req && {wrong}", "{wrong} && req=2", "state!=OFF || {wrong}")
+  expect verdict(
+    each("{condition} -> gnt within 1", "req=2 -> {condition} within 1")
+  ) fails Mistake { .. }
+}
+
+test "the same terms mean something else when they're joined another way" {
+  recorded = traces.parse("a 0 0 1 1\nb 0 1 0 1\nstuck 0*4")
+  var reused = Finder(recorded)
+  for (trigger, cycles) in [
+    ("a && b", "...#"),
+    ("a || b", ".###"),
+    ("a && !b", "..#."),
+    ("a", "..##"),
+  ] {
+    expect judge(edit reused, properties.parse("{trigger} -> stuck within 0")).failed
+      == wave(cycles)
+  }
 }

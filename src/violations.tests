@@ -1,11 +1,12 @@
+import ./conditions { Finder }
 import ./properties
 import ./traces
 
 test "the properties' failed triggers are merged by trigger cycle, and not by deadline" {
   recorded = traces.parse("a 1*2 0 1\nb 0 1*2 0\nstuck 0*4")
-  var judge = verdicts.Judge(recorded)
+  var finder = Finder(recorded)
   results = ["a -> stuck within 9", "a -> a within 0", "b -> stuck within 1"].map(
-    text => judge.verdict(properties.parse(text))
+    text => verdicts.judge(edit finder, properties.parse(text))
   )
 
   var queue = Queue(results), listed = List<(Int, Int, Int)>()

@@ -1,0 +1,84 @@
+// Says when a condition is true, and finds those cycles in a trace.
+import ./combined { Union }
+import ./cycles { CycleSet }
+import ./properties { Alternative, Condition, Term }
+import ./terms { is_true }
+import ./traces { Trace }
+
+spec fn are_true(recorded: Trace, alternative: [Term], cycle: Int) -> Bool {
+  every term in alternative { is_true(recorded, term, cycle) }
+}
+
+pub spec fn holds(recorded: Trace, condition: Condition, cycle: Int) -> Bool {
+  any alternative in condition.alternatives { are_true(recorded, alternative, cycle) }
+}
+
+spec fn all_make_sense(recorded: Trace, alternative: [Term]) -> Bool {
+  every term in alternative { terms.makes_sense(recorded, term) }
+}
+
+pub spec fn makes_sense(recorded: Trace, condition: Condition) -> Bool {
+  every alternative in condition.alternatives { all_make_sense(recorded, alternative) }
+}
+
+// Looks for each term and each alternative once, however many conditions have it.
+pub type Finder {
+  pub readonly recorded: read Trace,
+  terms: Map<Term, Frozen<CycleSet>>,
+  alternatives: Map<Alternative, Frozen<CycleSet>>,
+}
+  claim every term, cycles in @terms {
+    terms.makes_sense(@recorded, term)
+      and every cycle: Int { cycles.value.has(cycle) == is_true(@recorded, term, cycle) }
+  }
+  claim every alternative, cycles in @alternatives {
+    all_make_sense(@recorded, alternative) and every cycle: Int {
+      cycles.value.has(cycle) == are_true(@recorded, alternative, cycle)
+    }
+  }
+
+pub fn Finder.new(recorded: Trace) -> Finder {
+  claim identical(result.recorded, recorded)
+
+  Finder { recorded, terms: Map(), alternatives: Map() }
+}
+
+fn Finder.term_cycles(edit self, term: Term) -> Frozen<CycleSet> {
+  claim identical(@recorded, old @recorded)
+  claim succeeds == terms.makes_sense(@recorded, term)
+  claim if succeeds {
+    every cycle: Int { result.value.has(cycle) == is_true(@recorded, term, cycle) }
+  }
+
+  if @terms.get(term) is some(known) { return known }
+  cycles = Frozen.of(terms.cycles_where(@recorded, term))
+  @terms[term] = cycles
+  cycles
+}
+
+fn Finder.alternative_cycles(edit self, alternative: Alternative) -> Frozen<CycleSet> {
+  claim identical(@recorded, old @recorded)
+  claim succeeds == all_make_sense(@recorded, alternative)
+  claim if succeeds {
+    every cycle: Int {
+      result.value.has(cycle) == are_true(@recorded, alternative, cycle)
+    }
+  }
+
+  if alternative is [only] { return @term_cycles(only) }
+  if @alternatives.get(alternative) is some(known) { return known }
+  cycles = Frozen.of(combined.intersection(alternative.map(term => @term_cycles(term))))
+  @alternatives[alternative] = cycles
+  cycles
+}
+
+// Every term is looked for, so one that makes no sense is refused even if the others decide.
+pub fn Finder.cycles(edit self, condition: Condition) -> Union {
+  claim identical(@recorded, old @recorded)
+  claim succeeds == makes_sense(@recorded, condition)
+  claim if succeeds {
+    every cycle: Int { result.has(cycle) == holds(@recorded, condition, cycle) }
+  }
+
+  Union { parts: condition.alternatives.map(alternative => @alternative_cycles(alternative)) }
+}
