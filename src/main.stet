@@ -154,12 +154,14 @@ spec fn is_any_untriggered(recorded: Trace, wanted: [Property]) -> Bool {
   any property in wanted { not is_triggered(recorded, property) }
 }
 
-// The property checked something, and each of its triggers has a response in its own window.
+// The property checked something, and each of its triggers has a response or a reset in its own
+// window.
 spec fn is_shown_to_hold(recorded: Trace, property: Property) -> Bool {
   (any t in 0..recorded.cycle_count { holds(recorded, property.trigger, t) }) and every t: Int {
     if holds(recorded, property.trigger, t) {
       any cycle: Int {
-        holds(recorded, property.response, cycle) and 0 <= cycle - t <= property.bound
+        (holds(recorded, property.response, cycle) or holds(recorded, property.unless, cycle))
+          and 0 <= cycle - t <= property.bound
       }
     }
   }

@@ -343,13 +343,14 @@ test "a trace is refused for a colon that's outside a bit range" with scenarios 
 const forms = "SIGNAL, !SIGNAL, SIGNAL=VALUE or SIGNAL!=VALUE, alone or in rose() or fell()"
 
 // Each message that quotes what it found, and a file that gives it for a WORD that's malformed.
-table Misplaced | is_trace: Bool | line: Str                   | expected: Str {
-  signal        | true           | "WORD 0 1"                  | "a signal's name"
-  run           | true           | "req 0 WORD"                | "a run such as 1 or 0*20"
-  name          | false          | "WORD: req -> gnt within 1" | "a property's name"
-  trigger       | false          | "WORD -> gnt within 1"      | forms
-  response      | false          | "req -> WORD within 1"      | forms
-  bound         | false          | "req -> gnt within WORD"    | "a bound from 0 to 1000000000000000000"
+table Misplaced | is_trace: Bool | line: Str                         | expected: Str {
+  signal        | true           | "WORD 0 1"                        | "a signal's name"
+  run           | true           | "req 0 WORD"                      | "a run such as 1 or 0*20"
+  name          | false          | "WORD: req -> gnt within 1"       | "a property's name"
+  trigger       | false          | "WORD -> gnt within 1"            | forms
+  response      | false          | "req -> WORD within 1"            | forms
+  unless        | false          | "req -> gnt within 1 unless WORD" | forms
+  bound         | false          | "req -> gnt within WORD"          | "a bound from 0 to 1000000000000000000"
 }
 
 test "every message cuts the word that it found after 200 characters" with scenarios {
@@ -473,5 +474,132 @@ test "a cycle is one trigger however many terms are true, and a signal has one c
 
         """,
     }
+  })
+}
+
+test "a request that a reset drops is cancelled, and has no entry" with scenarios {
+  with_tool(() => {
+    write_file(
+      "t",
+      """
+        req 0 1*2 0 1*5 0 1*2 0*4
+        gnt 0*2 1 0*5 1 0*7
+        rst 0*12 1*2 0*2
+        """,
+    )
+    expect run_command("-C 1 t 'grant: rose(req) -> gnt within 2 unless rst'") == CommandResult {
+      exit_code: 1,
+      stdout: """
+        Checked 16 cycles.
+        FAIL  grant: rose(req) -> gnt within 2 unless rst  (1 of 3 triggers failed, 1 cancelled)
+
+        Trigger at cycle 4 failed at cycle 6: grant: rose(req) -> gnt within 2 unless rst
+          The next response is at cycle 8, 2 cycles after the deadline.
+          cycle  req  gnt  rst
+              3  0    0    0
+              4  1    0    0    <- trigger
+              5  1    0    0
+              6  1    0    0    <- deadline
+              7  1    0    0
+
+        """,
+    }
+  })
+}
+
+test "a reset cancels only inside the window, and wins a tie" with scenarios {
+  with_tool(() => {
+    write_file(
+      "t",
+      """
+        req 0 1 0*4 1 0*3 1 0*3 1 0*3 1 0*3
+        gnt 0*7 1 0*3 1 0*10
+        rst 1 0*3 1 0*3 1 0*2 1 0*4 1 0 1 0*3
+        """,
+    )
+    expect run_command("-C 0 t 'req -> gnt within 2 unless rst'") == CommandResult {
+      exit_code: 1,
+      stdout: """
+        Checked 22 cycles.
+        FAIL  req -> gnt within 2 unless rst  (1 of 5 triggers failed, 3 cancelled)
+
+        Trigger at cycle 1 failed at cycle 3: req -> gnt within 2 unless rst
+          The next response is at cycle 7, 4 cycles after the deadline.
+          cycle  req  gnt  rst
+              1  1    0    0    <- trigger
+            ...
+              3  0    0    0    <- deadline
+
+        """,
+    }
+  })
+}
+
+test "triggers are cancelled at once in the longest trace" with scenarios {
+  with_tool(() => {
+    write_file(
+      "t",
+      """
+        req 1*1000000000000000000
+        gnt 0*399999999999999999 1 0*600000000000000000
+        rst 0*999999999999999999 1
+        """,
+    )
+    wanted = [
+      "'req && !rst -> gnt within 1000000000000000000 unless rst'",
+      "'rose(req) -> rst within 1000000000000000000 unless gnt'",
+    ]
+
+    expect run_command("t {wanted.join(" ")}") == CommandResult {
+      stdout: """
+        Checked 1,000,000,000,000,000,000 cycles.
+        PASS  req && !rst -> gnt within 1000000000000000000 unless rst  (999,999,999,999,999,999 triggers, 599,999,999,999,999,999 cancelled)
+        PASS  rose(req) -> rst within 1000000000000000000 unless gnt  (1 trigger, 1 cancelled)
+
+        """,
+    }
+  })
+}
+
+test "no word is reserved" with scenarios {
+  with_tool(() => {
+    write_file(
+      "t",
+      """
+        rose 0 1*2 0
+        within 0*3 1
+        unless 0*4
+        addr[3:0] 0 5*2 0
+        """,
+    )
+    wanted = [
+      "'rose -> within within 2 unless unless'",
+      "'rose(rose) && rose(addr[3:0]=5) -> fell(addr[3:0]!=0) within 2'",
+    ]
+
+    expect run_command("t {wanted.join(" ")}") == CommandResult {
+      stdout: """
+        Checked 4 cycles.
+        PASS  rose -> within within 2 unless unless  (2 triggers)
+        PASS  rose(rose) && rose(addr[3:0]=5) -> fell(addr[3:0]!=0) within 2  (1 trigger)
+
+        """,
+    }
+  })
+}
+
+test "a signal that's missing from an unless condition is refused" with scenarios {
+  with_tool(() => {
+    write_file(
+      "t",
+      """
+        req 0*3
+        gnt 1*3
+        rst 0*3
+        """,
+    )
+    expect run_command("t 'req -> gnt within 2 unless rst && fell(flush)'") == refused(
+      "'req -> gnt within 2 unless rst && fell(flush)': the trace has no signal named \"flush\""
+    )
   })
 }

@@ -116,34 +116,46 @@ fn Condition.cycles(self, samples: [Sample]) -> List<Int> {
 // Where a property is given. They're listed in this order.
 type Source = first_file | second_file | command_line
 
-data Promise { is_named: Bool, trigger: Condition, response: Condition, bound: Bound, from: Source }
+data Promise {
+  is_named: Bool,
+  trigger: Condition,
+  response: Condition,
+  bound: Bound,
+  unless: Condition?,
+  from: Source,
+}
 
 fn Promise.written(self) -> Text {
   name = if @is_named { "rule[{@bound}:0]: " } else { "" }
-  "{name}{@trigger.written()} -> {@response.written()} within {@bound}"
+  unless = if @unless is some(condition) { " unless {condition.written()}" } else { "" }
+  "{name}{@trigger.written()} -> {@response.written()} within {@bound}{unless}"
 }
 
-fn Promise.failed_triggers(self, samples: [Sample]) -> List<Int> {
-  var open = List<Int>(), failed = List<Int>()
+// The cycles of the triggers that came to each end.
+data Fates { answered: List<Int> = [], cancelled: List<Int> = [], failed: List<Int> = [] }
+
+fn Promise.fates(self, samples: [Sample]) -> Fates {
+  var open = List<Int>(), fates = Fates {}
   for cycle in 0..samples.size {
     if @trigger.is_true(samples, cycle) { open.push(cycle) }
-    if @response.is_true(samples, cycle) { open.clear() }
-    if open.first() == cycle - @bound { failed.push(open.remove(0)) }
+    if @unless?.is_true(samples, cycle) == true { fates.cancelled += open.split_off(0) }
+    if @response.is_true(samples, cycle) { fates.answered += open.split_off(0) }
+    if open.first() == cycle - @bound { fates.failed.push(open.remove(0)) }
   }
 
-  failed + open
+  fates.failed += open
+  fates
 }
 
 fn Promise.summary(self, samples: [Sample], must_trigger: Bool) -> Text {
-  count = @trigger.cycles(samples).size
-  failed = @failed_triggers(samples).size
-  triggers = count.with_noun("trigger")
-  if failed > 0 {
-    return "FAIL  {@written()}  ({failed} of {triggers} failed)\n"
-  }
+  Fates { answered, cancelled, failed } = @fates(samples)
+  count = answered.size + cancelled.size + failed.size
+  var counts = if count == 0 { "never triggered" } else { count.with_noun("trigger") }
+  if failed.size > 0 { counts = "{failed.size} of {counts} failed" }
+  if cancelled.size > 0 { counts += ", {cancelled.size} cancelled" }
 
-  if count == 0 and must_trigger { return "FAIL  {@written()}  (never triggered)\n" }
-  "PASS  {@written()}  ({if count == 0 { "never triggered" } else { triggers }})\n"
+  is_pass = failed.is_empty() and (count > 0 or not must_trigger)
+  "{if is_pass { "PASS" } else { "FAIL" }}  {@written()}  ({counts})\n"
 }
 
 fn Promise.heading(self, samples: [Sample], t: Int) -> Text {
@@ -172,7 +184,9 @@ fn cell(samples: [Sample], wire: Wire, text: Str) -> Text {
 fn Promise.excerpt(self, samples: [Sample], t: Int, shown: [Wire], context: Int) -> Text {
   deadline = t + @bound
   var wires = List<Wire>()
-  for wire in @trigger.wires() + @response.wires() + shown { wires.push_unique(wire) }
+  for wire in @trigger.wires() + @response.wires() + (@unless?.wires() else []) + shown {
+    wires.push_unique(wire)
+  }
 
   names = wires.map(wire => cell(samples, wire, wire.text)).join("")
   var excerpt = "  cycle{names.trim_end()}\n"
@@ -205,7 +219,7 @@ fn expected(
   var stdout = "Checked {samples.size.with_noun("cycle")}.\n"
   for promise in promises { stdout += promise.summary(samples, must_trigger) }
 
-  failed = promises.map(promise => promise.failed_triggers(samples))
+  failed = promises.map(promise => promise.fates(samples).failed)
   for t in 0..samples.size {
     for index, promise in promises {
       if failed[index].has(t) {

@@ -1,11 +1,29 @@
-// The rule from SPEC.md, and a checker that applies it one cycle at a time. The command never runs
-// this checker. It's the standard that the run-skipping one is held to.
+// The rules for a trigger, and a checker that applies them one cycle at a time. The command never
+// runs this checker. It's the standard that the run-skipping one is held to.
 import ./combined { Union }
 import ./cycles { Cycle, CycleSet }
 
-// A trigger at cycle t is violated exactly when no response occurs in cycles t through t + bound.
-pub spec fn is_violated(triggers: CycleSet, responses: Union, bound: Int, t: Int) -> Bool {
-  triggers.has(t) and every cycle in t..t + bound + 1 { not responses.has(cycle) }
+// What can settle a trigger at cycle t, in cycles t through t + bound.
+pub data Window { responses: Union, cancels: Union, bound: Cycle }
+
+pub type Fate = answered | cancelled | failed
+
+// The cycles of the triggers that weren't answered.
+pub data Unanswered { cancelled: CycleSet, failed: CycleSet }
+
+// Whichever comes first decides, and a tie cancels.
+pub spec fn Window.gives(self, fate: Fate, t: Int) -> Bool {
+  match fate {
+    :answered => any at in t..t + @bound + 1 {
+      @responses.has(at) and every cycle in t..at + 1 { not @cancels.has(cycle) }
+    }
+    :cancelled => any at in t..t + @bound + 1 {
+      @cancels.has(at) and every cycle in t..at { not @responses.has(cycle) }
+    }
+    :failed => every cycle in t..t + @bound + 1 {
+      not @responses.has(cycle) and not @cancels.has(cycle)
+    }
+  }
 }
 
 fn occurs(events: CycleSet, cycle: Int) -> Bool {
@@ -20,32 +38,44 @@ fn occurs_in_any(events: Union, cycle: Int) -> Bool {
   events.parts.any(part => occurs(part.value, cycle))
 }
 
-pub fn is_answered(responses: Union, t: Cycle, bound: Cycle) -> Bool {
-  claim result == any cycle in t..t + bound + 1 { responses.has(cycle) }
+pub fn fate_of(window: Window, t: Cycle) -> Fate {
+  // A trigger has this fate, and no other.
+  claim every fate: Fate { window.gives(fate, t) == (fate == result) }
 
-  for cycle in t..t + bound + 1 {
-    if occurs_in_any(responses, cycle) { return true }
+  for cycle in t..t + window.bound + 1 {
+    if occurs_in_any(window.cancels, cycle) { return :cancelled }
+    if occurs_in_any(window.responses, cycle) { return :answered }
   }
 
-  false
+  :failed
 }
 
-// Returns the cycles of the triggers that are violated.
-pub fn failed_triggers(triggers: CycleSet, responses: Union, bound: Cycle) -> CycleSet {
-  claim every t: Int { result.has(t) == is_violated(triggers, responses, bound, t) }
+pub fn unanswered(triggers: CycleSet, window: Window) -> Unanswered {
+  claim every t: Int {
+    result.cancelled.has(t) == (triggers.has(t) and window.gives(:cancelled, t))
+      and result.failed.has(t) == (triggers.has(t) and window.gives(:failed, t))
+  }
+
   claim never panics
   claim terminates
 
-  var failed = CycleSet()
+  var cancelled = CycleSet(), failed = CycleSet()
   for t in 0..triggers.end() {
-    // Every cycle before t has been judged by the rule, and no other.
-    invariant failed.end() <= t
+    // Every cycle before t has been judged by the rules, and no other.
+    invariant cancelled.end() <= t and failed.end() <= t
     invariant every earlier: Int {
-      failed.has(earlier) == (earlier < t and is_violated(triggers, responses, bound, earlier))
+      is_judged = earlier < t and triggers.has(earlier)
+      cancelled.has(earlier) == (is_judged and window.gives(:cancelled, earlier))
+        and failed.has(earlier) == (is_judged and window.gives(:failed, earlier))
     }
 
-    if occurs(triggers, t) and not is_answered(responses, t, bound) { failed.add(t, t + 1) }
+    if not occurs(triggers, t) { continue }
+    match fate_of(window, t) {
+      :answered => {}
+      :cancelled => cancelled.add(t, t + 1)
+      :failed => failed.add(t, t + 1)
+    }
   }
 
-  failed
+  Unanswered { cancelled, failed }
 }

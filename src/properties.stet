@@ -21,7 +21,13 @@ pub type Alternative = List<Term> where it.size > 0
 // Alternatives that are joined by `||`.
 pub data Condition { alternatives: List<Alternative> }
 
-pub data Property { name: Text?, trigger: Condition, response: Condition, bound: Cycle }
+pub data Property {
+  name: Text?,
+  trigger: Condition,
+  response: Condition,
+  bound: Cycle,
+  unless: Condition = Condition { alternatives: [] },  // With no alternatives, it's never true.
+}
 
 spec fn Condition.mentions(self, signal: Str) -> Bool {
   any alternative in @alternatives {
@@ -30,7 +36,7 @@ spec fn Condition.mentions(self, signal: Str) -> Bool {
 }
 
 pub spec fn Property.mentions(self, signal: Str) -> Bool {
-  @trigger.mentions(signal) or @response.mentions(signal)
+  @trigger.mentions(signal) or @response.mentions(signal) or @unless.mentions(signal)
 }
 
 fn Condition.add_signals(self, edit names: List<Text>) {
@@ -50,6 +56,7 @@ pub fn Property.signals(self) -> List<Text> {
   var names = List<Text>()
   @trigger.add_signals(edit names)
   @response.add_signals(edit names)
+  @unless.add_signals(edit names)
   names
 }
 
@@ -77,7 +84,8 @@ Condition is Shown {
 
 pub Property is Shown {
   fn text(self) -> Text {
-    promise = "{@trigger} -> {@response} within {@bound}"
+    var promise = "{@trigger} -> {@response} within {@bound}"
+    if not @unless.alternatives.is_empty() { promise.add(" unless {@unless}") }
     if @name is some(name) { "{name}: {promise}" } else { promise }
   }
 }
@@ -146,6 +154,19 @@ fn cut_name(text: Str) -> (Text?, Str) {
 
 fn misshapen() -> Mistake { Mistake { message: "expected TRIGGER -> RESPONSE within N" } }
 
+// Given the words after the bound, returns those of the `unless` condition, if there are any.
+fn cut_unless(words: [Str]) -> [Str] {
+  if words.is_empty() { return words }
+  if words[0] != "unless" { fail misshapen() }
+
+  (condition, rest) = cut_condition(words[1..])
+  if condition.is_empty() or not rest.is_empty() {
+    fail Mistake { message: "expected TRIGGER -> RESPONSE within N unless CONDITION" }
+  }
+
+  condition
+}
+
 pub fn parse(text: Str) -> Property {
   (name, promise) = cut_name(text)
   spaced = promise.replace("->", " -> ").replace("&&", " && ").replace("||", " || ")
@@ -153,13 +174,15 @@ pub fn parse(text: Str) -> Property {
   (trigger, after_trigger) = cut_condition(words)
   ["->", ..] = after_trigger else fail misshapen()
   (response, after_response) = cut_condition(after_trigger[1..])
-  ["within", bound] = after_response else fail misshapen()
+  ["within", bound, ..] = after_response else fail misshapen()
+  unless = cut_unless(after_response[2..])
 
   Property {
     name,
     trigger: parse_condition(trigger),
     response: parse_condition(response),
     bound: parse_bound(bound),
+    unless: parse_condition(unless),
   }
 }
 

@@ -92,7 +92,28 @@ test "terms that are joined any other way are refused" {
     "&&",
     "a and b",
   )
-  expect parse(each("{condition} -> c within 1", "c -> {condition} within 1")) fails Mistake { .. }
+  shape = each("@ -> c within 1", "c -> @ within 1", "c -> c within 1 unless @")
+  expect parse(shape.replace("@", condition)) fails Mistake { .. }
+}
+
+test "a property can end with unless and a condition" {
+  property = parse("p:a->b within 02   unless\t!c||d&&fell(e)")
+  expect property.unless == parse("!c || d && fell(e) -> b within 2").trigger
+  expect "{property}" == "p: a -> b within 2 unless !c || d && fell(e)"
+}
+
+test "unless needs one condition, and comes last" {
+  expect mistake_in("a -> b within 2 unless {each("", "c d", "c ||", "c unless d", "c within 2")}")
+    == "expected TRIGGER -> RESPONSE within N unless CONDITION"
+
+  text = each("a -> b unless c within 2", "a -> b within 2 until c", "a -> b within 2 unless!c")
+  expect mistake_in(text) == "expected TRIGGER -> RESPONSE within N"
+}
+
+test "any word can be a signal, wherever a term is" {
+  word = each("within", "unless", "rose", "fell")
+  text = "{word}: {word} && {word} -> {word} || {word} within 1 unless {word} && fell({word})"
+  expect "{parse(text)}" == text
 }
 
 test "a bound that's out of range is refused" {

@@ -70,13 +70,28 @@ spec fn counted(count: Int, noun: [u8]) -> [u8] {
   decimal_with_commas(count) + " " + if count == 1 { noun } else { noun + "s" }
 }
 
-// What the summary has to say of a property with this many triggers, and this many that failed.
-spec fn summary_line(property: [u8], triggers: Int, failures: Int, must_trigger: Bool) -> [u8] {
+// What the summary has to say of a property with this many triggers, of which this many failed and
+// this many were cancelled.
+spec fn summary_line(
+  property: [u8],
+  triggers: Int,
+  failures: Int,
+  cancelled: Int,
+  must_trigger: Bool,
+) -> [u8] {
   of_all = counted(triggers, "trigger")
+  ending = if cancelled > 0 { ", " + decimal_with_commas(cancelled) + " cancelled)" } else { ")" }
   if failures > 0 {
-    "FAIL  " + property + "  (" + decimal_with_commas(failures) + " of " + of_all + " failed)"
+    "FAIL  "
+      + property
+      + "  ("
+      + decimal_with_commas(failures)
+      + " of "
+      + of_all
+      + " failed"
+      + ending
   } else if triggers > 0 {
-    "PASS  " + property + "  (" + of_all + ")"
+    "PASS  " + property + "  (" + of_all + ending
   } else if must_trigger {
     "FAIL  " + property + "  (never triggered)"
   } else {
@@ -85,23 +100,27 @@ spec fn summary_line(property: [u8], triggers: Int, failures: Int, must_trigger:
 }
 
 fn outcome(verdict: Verdict, must_trigger: Bool) -> Text {
-  // PASS or FAIL, and both counts, are what going through the trace a cycle at a time would give.
+  // PASS or FAIL, and the counts, are what going through the trace a cycle at a time would give.
   claim every recorded: Trace {
     if verdict.is_true_of(recorded) {
       triggers = verdicts.triggers_in(recorded, verdict.property)
       failures = verdicts.failures_in(recorded, verdict.property)
-      result == summary_line("{verdict.property}", triggers, failures, must_trigger)
+      cancelled = verdicts.cancellations_in(recorded, verdict.property)
+      result == summary_line("{verdict.property}", triggers, failures, cancelled, must_trigger)
     }
   }
 
   triggers = verdict.trigger_count.with_noun("trigger")
   label = if verdict.is_failure(must_trigger) { "FAIL" } else { "PASS" }
+  cancelled = verdict.cancelled_count
+  ending = if cancelled > 0 { ", {cancelled.with_commas()} cancelled)" } else { ")" }
   if verdict.is_violated() {
-    "{label}  {verdict.property}  ({verdict.failure_count().with_commas()} of {triggers} failed)"
+    failures = verdict.failure_count().with_commas()
+    "{label}  {verdict.property}  ({failures} of {triggers} failed{ending}"
   } else if verdict.trigger_count == 0 {
     "{label}  {verdict.property}  (never triggered)"
   } else {
-    "{label}  {verdict.property}  ({triggers})"
+    "{label}  {verdict.property}  ({triggers}{ending}"
   }
 }
 

@@ -3,21 +3,55 @@ import ./checker
 import ./combined { Union }
 import ./conditions { Finder, holds }
 import ./cycles { CycleSet }
-import ./properties { Property }
+import ./plain { Window }
+import ./properties { Condition, Property }
 import ./traces { Trace }
 
-pub data Verdict { property: Property, trigger_count: Int, responses: Union, failed: CycleSet }
+pub data Verdict {
+  property: Property,
+  trigger_count: Int,
+  cancelled_count: Int,
+  responses: Union,
+  failed: CycleSet,
+}
 
 // Every term has a signal that's in the trace, and none tests a bus as a bit.
 pub spec fn makes_sense(recorded: Trace, property: Property) -> Bool {
   conditions.makes_sense(recorded, property.trigger)
     and conditions.makes_sense(recorded, property.response)
+    and conditions.makes_sense(recorded, property.unless)
 }
 
-// The rule from SPEC.md, in terms of the trace itself.
+// The condition is true in no cycle from `start` up to, but not including, `end`.
+pub spec fn is_absent(recorded: Trace, condition: Condition, start: Int, end: Int) -> Bool {
+  every cycle in start..end { not holds(recorded, condition, cycle) }
+}
+
+// The three fates of a trigger at cycle t, in terms of the trace itself.
 pub spec fn fails_at(recorded: Trace, property: Property, t: Int) -> Bool {
   holds(recorded, property.trigger, t)
-    and every cycle in t..t + property.bound + 1 { not holds(recorded, property.response, cycle) }
+    and is_absent(recorded, property.response, t, t + property.bound + 1)
+    and is_absent(recorded, property.unless, t, t + property.bound + 1)
+}
+
+pub spec fn is_cancelled_at(recorded: Trace, property: Property, t: Int) -> Bool {
+  holds(recorded, property.trigger, t) and any cycle in t..t + property.bound + 1 {
+    holds(recorded, property.unless, cycle) and is_absent(recorded, property.response, t, cycle)
+  }
+}
+
+pub spec fn is_answered_at(recorded: Trace, property: Property, t: Int) -> Bool {
+  holds(recorded, property.trigger, t) and any cycle in t..t + property.bound + 1 {
+    holds(recorded, property.response, cycle) and is_absent(recorded, property.unless, t, cycle + 1)
+  }
+}
+
+// Every trigger is exactly one of answered, cancelled and failed.
+pub proof fn has_one_fate(recorded: Trace, property: Property, t: Int) {
+  claim Int(is_answered_at(recorded, property, t))
+      + Int(is_cancelled_at(recorded, property, t))
+      + Int(fails_at(recorded, property, t))
+    == Int(holds(recorded, property.trigger, t))
 }
 
 pub spec fn is_triggered(recorded: Trace, property: Property) -> Bool {
@@ -32,9 +66,14 @@ pub spec fn failures_in(recorded: Trace, property: Property) -> Int {
   range_list(0, recorded.cycle_count).count(t => fails_at(recorded, property, t))
 }
 
+pub spec fn cancellations_in(recorded: Trace, property: Property) -> Int {
+  range_list(0, recorded.cycle_count).count(t => is_cancelled_at(recorded, property, t))
+}
+
 // All that the verdict says about its property is what the trace shows.
 pub spec fn Verdict.is_true_of(self, recorded: Trace) -> Bool {
   @trigger_count == triggers_in(recorded, @property)
+    and @cancelled_count == cancellations_in(recorded, @property)
     and (every t: Int { @failed.has(t) == fails_at(recorded, @property, t) })
     and (every t: Int { @responses.has(t) == holds(recorded, @property.response, t) })
 }
@@ -48,27 +87,34 @@ pub fn judge(edit finder: Finder, property: Property) -> Verdict {
   claim if succeeds { result.property == property }
   claim if succeeds { result.is_true_of(finder.recorded) }
 
-  // A trigger at cycle t fails exactly when no response occurs in cycles t through t + bound.
+  // A trigger at cycle t fails exactly when neither the response nor the `unless` condition is true
+  // in cycles t through t + bound.
   claim if succeeds {
     every t: Int {
       result.failed.has(t)
         == (holds(finder.recorded, property.trigger, t)
           and every cycle in t..t + property.bound + 1 {
             not holds(finder.recorded, property.response, cycle)
+              and not holds(finder.recorded, property.unless, cycle)
           })
     }
   }
 
-  // A trigger that passes has a response of its own, which is neither too early nor too late.
+  // A trigger that passes has a response or a reset of its own, neither too early nor too late.
   claim if succeeds {
     every t: Int {
       if holds(finder.recorded, property.trigger, t) and not result.failed.has(t) {
         any cycle: Int {
-          holds(finder.recorded, property.response, cycle) and 0 <= cycle - t <= property.bound
+          (holds(finder.recorded, property.response, cycle)
+              or holds(finder.recorded, property.unless, cycle))
+            and 0 <= cycle - t <= property.bound
         }
       }
     }
   }
+
+  // Without `unless`, no trigger is withdrawn.
+  claim if succeeds and property.unless.alternatives.is_empty() { result.cancelled_count == 0 }
 
   // Nothing is reported at a cycle that isn't in the trace.
   claim if succeeds {
@@ -79,12 +125,20 @@ pub fn judge(edit finder: Finder, property: Property) -> Verdict {
 
   triggers = finder.cycles(property.trigger).merged()
   responses = finder.cycles(property.response)
-  failed = checker.failed_triggers(triggers.value, responses, property.bound)
+  cancels = finder.cycles(property.unless)
+  unanswered =
+    checker.unanswered(triggers.value, Window { responses, cancels, bound: property.bound })
 
   // Every trigger is inside the trace, so counting up to its end counts them all.
   prove triggers.value.end() <= finder.recorded.cycle_count
 
-  Verdict { property, trigger_count: triggers.value.count(), responses, failed }
+  Verdict {
+    property,
+    trigger_count: triggers.value.count(),
+    cancelled_count: unanswered.cancelled.count(),
+    responses,
+    failed: take unanswered.failed,
+  }
 }
 
 pub fn Verdict.is_violated(self) -> Bool {

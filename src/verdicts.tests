@@ -79,9 +79,8 @@ test "!= is true of any other value, unless the whole value is x or z" {
 test "a term that makes no sense is refused, even if it can't affect the verdict" {
   wrong = each("flush", "flush!=1", "rose(state)", "fell(!state)")
   condition = each("req && !req && {wrong}", "{wrong} && req=2", "state!=OFF || {wrong}")
-  expect verdict(
-    each("{condition} -> gnt within 1", "req=2 -> {condition} within 1")
-  ) fails Mistake { .. }
+  shape = each("@ -> gnt within 1", "req=2 -> @ within 1", "req=2 -> gnt within 1 unless @")
+  expect verdict(shape.replace("@", condition)) fails Mistake { .. }
 }
 
 test "the same terms mean something else when they're joined another way" {
