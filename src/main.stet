@@ -9,7 +9,7 @@ import ./properties { Property }
 import ./report { Report }
 import ./syntax { Mistake }
 import ./traces { Trace }
-import ./verdicts { Verdict, fails_at, is_triggered, makes_sense }
+import ./verdicts { Verdict, fails_at, is_answered_at, is_ever_answered, makes_sense }
 
 // Checks a signal trace for properties such as 'req -> gnt within 8', and reports each trigger that
 // got no response in time.
@@ -19,7 +19,8 @@ data Options {
   files: List<cli.File>,       // check the properties in this file too, one on each line
   show: List<Text>,            // show this signal's values in every entry too
   context: Cycle = 2,          // cycles to show each side of a trigger and of its deadline
-  must_trigger: Bool,          // fail any property whose trigger is true in no cycle
+  // fail any property whose trigger is true in no cycle, or is always cancelled
+  must_trigger: Bool,
 }
 
 Options is cli.Cli {
@@ -150,31 +151,27 @@ spec fn is_any_violated(recorded: Trace, wanted: [Property]) -> Bool {
   }
 }
 
-spec fn is_any_untriggered(recorded: Trace, wanted: [Property]) -> Bool {
-  any property in wanted { not is_triggered(recorded, property) }
+spec fn is_any_unchecked(recorded: Trace, wanted: [Property]) -> Bool {
+  any property in wanted { not is_ever_answered(recorded, property) }
 }
 
-// The property checked something, and each of its triggers has a response or a reset in its own
-// window.
+// The property had a trigger answered, and each of its triggers is either answered or cancelled.
 spec fn is_shown_to_hold(recorded: Trace, property: Property) -> Bool {
-  (any t in 0..recorded.cycle_count { holds(recorded, property.trigger, t) }) and every t: Int {
+  (any t in 0..recorded.cycle_count { is_answered_at(recorded, property, t) }) and every t: Int {
     if holds(recorded, property.trigger, t) {
-      any cycle: Int {
-        (holds(recorded, property.response, cycle) or holds(recorded, property.unless, cycle))
-          and 0 <= cycle - t <= property.bound
-      }
+      is_answered_at(recorded, property, t) or verdicts.is_cancelled_at(recorded, property, t)
     }
   }
 }
 
 fn run(options: Options) -> u8 {
   // The exit code is 1 if any trigger of any property failed in the trace, or if a property that
-  // must trigger never did. Otherwise it's 0.
+  // must trigger had no trigger answered. Otherwise it's 0.
   claim if succeeds {
     any read_properties(_) returned wanted {
       any read_trace(_) returned recorded {
         is_failure = is_any_violated(recorded, wanted)
-          or (options.must_trigger and is_any_untriggered(recorded, wanted))
+          or (options.must_trigger and is_any_unchecked(recorded, wanted))
         result == if is_failure { 1 } else { 0 }
       }
     }

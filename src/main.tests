@@ -292,7 +292,9 @@ test "bad input is still refused with --must-trigger, which takes no value" with
 test "the help describes --must-trigger" with scenarios {
   with_tool(() => {
     help = run_command("--help").stdout.words().list().join(" ")
-    expect help.contains("--must-trigger fail any property whose trigger is true in no cycle")
+    expect help.contains(
+      "--must-trigger fail any property whose trigger is true in no cycle, or is always cancelled"
+    )
   })
 }
 
@@ -601,5 +603,47 @@ test "a signal that's missing from an unless condition is refused" with scenario
     expect run_command("t 'req -> gnt within 2 unless rst && fell(flush)'") == refused(
       "'req -> gnt within 2 unless rst && fell(flush)': the trace has no signal named \"flush\""
     )
+  })
+}
+
+test "--must-trigger fails a property whose triggers were all cancelled" with scenarios {
+  with_tool(() => {
+    write_file(
+      "t",
+      """
+        req 0 1 0*2 1 0
+        gnt 0*2 1 0*3
+        rst_n 1*5 0
+        """,
+    )
+    wanted = [
+      "'right: req -> gnt within 4 unless !rst_n'",
+      "'wrong: req -> gnt within 4 unless rst_n'",
+      "'idle: req && gnt -> gnt within 4 unless !rst_n'",
+    ]
+
+    expect run_command("--must-trigger t {wanted.join(" ")}") == CommandResult {
+      exit_code: 1,
+      stdout: """
+        Checked 6 cycles.
+        PASS  right: req -> gnt within 4 unless !rst_n  (2 triggers, 1 cancelled)
+        FAIL  wrong: req -> gnt within 4 unless rst_n  (2 triggers, 2 cancelled)
+        FAIL  idle: req && gnt -> gnt within 4 unless !rst_n  (never triggered)
+
+        """,
+    }
+  })
+}
+
+test "a reset of the wrong polarity is enough to exit with 1, but only with --must-trigger"
+    with scenarios {
+  (option, label, exit_code) = each(("--must-trigger", "FAIL", u8(1)), ("", "PASS", u8(0)))
+  property = "req -> gnt within 1 unless rst_n"
+  with_tool(() => {
+    write_file("t", "req 1*1000\ngnt 1*1000\nrst_n 1*1000\n")
+    expect run_command("{option} t '{property}'") == CommandResult {
+      exit_code,
+      stdout: "Checked 1,000 cycles.\n{label}  {property}  (1,000 triggers, 1,000 cancelled)\n",
+    }
   })
 }

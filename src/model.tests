@@ -154,7 +154,7 @@ fn Promise.summary(self, samples: [Sample], must_trigger: Bool) -> Text {
   if failed.size > 0 { counts = "{failed.size} of {counts} failed" }
   if cancelled.size > 0 { counts += ", {cancelled.size} cancelled" }
 
-  is_pass = failed.is_empty() and (count > 0 or not must_trigger)
+  is_pass = failed.is_empty() and (answered.size > 0 or not must_trigger)
   "{if is_pass { "PASS" } else { "FAIL" }}  {@written()}  ({counts})\n"
 }
 
@@ -228,9 +228,9 @@ fn expected(
     }
   }
 
-  all_answered = failed.all(cycles => cycles.is_empty())
-  all_triggered = promises.all(promise => not promise.trigger.cycles(samples).is_empty())
-  is_pass = all_answered and (all_triggered or not must_trigger)
+  none_failed = failed.all(cycles => cycles.is_empty())
+  all_checked = promises.all(promise => not promise.fates(samples).answered.is_empty())
+  is_pass = none_failed and (all_checked or not must_trigger)
   CommandResult { exit_code: if is_pass { 0 } else { 1 }, stdout }
 }
 

@@ -91,7 +91,8 @@ spec fn summary_line(
       + " failed"
       + ending
   } else if triggers > 0 {
-    "PASS  " + property + "  (" + of_all + ending
+    label = if must_trigger and cancelled == triggers { "FAIL  " } else { "PASS  " }
+    label + property + "  (" + of_all + ending
   } else if must_trigger {
     "FAIL  " + property + "  (never triggered)"
   } else {

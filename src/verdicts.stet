@@ -54,8 +54,8 @@ pub proof fn has_one_fate(recorded: Trace, property: Property, t: Int) {
     == Int(holds(recorded, property.trigger, t))
 }
 
-pub spec fn is_triggered(recorded: Trace, property: Property) -> Bool {
-  any t: Int { holds(recorded, property.trigger, t) }
+pub spec fn is_ever_answered(recorded: Trace, property: Property) -> Bool {
+  any t: Int { is_answered_at(recorded, property, t) }
 }
 
 pub spec fn triggers_in(recorded: Trace, property: Property) -> Int {
@@ -151,11 +151,11 @@ pub fn Verdict.is_violated(self) -> Bool {
 pub fn Verdict.is_failure(self, must_trigger: Bool) -> Bool {
   claim every recorded: Trace {
     if @is_true_of(recorded) {
-      result == (@is_violated() or (must_trigger and not is_triggered(recorded, @property)))
+      result == (@is_violated() or (must_trigger and not is_ever_answered(recorded, @property)))
     }
   }
 
-  @is_violated() or (must_trigger and @trigger_count == 0)
+  @is_violated() or (must_trigger and @trigger_count == @cancelled_count)
 }
 
 pub fn Verdict.failure_count(self) -> Int {
