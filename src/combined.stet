@@ -1,25 +1,41 @@
 // Combines sets of cycles, as `&&` and `||` do.
-import ./cycles { Cycle, CycleSet, Span, max_cycles }
+import ./cycles { Cycle, CycleSet, Span }
 
-// Returns the cycles that are in every set. It jumps over any stretch that one of them lacks, so a
+// Returns the cycles that are in both sets. It jumps over any stretch that one of them lacks, so a
 // busy set costs little beside a quiet one.
-pub fn intersection(sets: [Frozen<CycleSet>]) -> CycleSet {
-  proved require not sets.is_empty()
+fn overlap(first: CycleSet, second: CycleSet) -> CycleSet {
   claim every cycle: Int {
-    result.has(cycle) == every set in sets { set.value.has(cycle) }
+    result.has(cycle) == (first.has(cycle) and second.has(cycle))
   }
 
   var common = CycleSet(), from: Cycle = 0
-  loop {
-    var start = from, end: Cycle = max_cycles
-    for set in sets {
-      span = set.value.span_from(from) else return common
-      start = max(start, span.start)
-      end = min(end, span.end)
-    }
-
+  while first.span_from(from) is some(one) and second.span_from(from) is some(other) {
+    start = max(from, max(one.start, other.start))
+    end = min(one.end, other.end)
     if start < end { common.add(start, end) }
     from = max(start, end)
+  }
+
+  common
+}
+
+fn is_quieter(first: Frozen<CycleSet>, second: Frozen<CycleSet>) -> Bool {
+  first.value.spans.size < second.value.spans.size
+}
+
+// Returns the cycles that are in every set. It always combines the two quietest, so that the number
+// of sets doesn't multiply the time that their spans take.
+pub fn intersection(take sets: List<Frozen<CycleSet>>) -> Frozen<CycleSet> {
+  require not sets.is_empty()
+  claim every cycle: Int {
+    result.value.has(cycle) == every set in old sets { set.value.has(cycle) }
+  }
+
+  var pending = Heap.of(sets, is_quieter)
+  loop {
+    first = pending.pop(is_quieter) else panic("there's always a set left")
+    second = pending.pop(is_quieter) else return first
+    pending.push(Frozen.of(overlap(first.value, second.value)), is_quieter)
   }
 }
 
@@ -69,4 +85,16 @@ pub fn Union.merged(self) -> Frozen<CycleSet> {
   }
 
   Frozen.of(all)
+}
+
+// Returns the same cycles, in the parts that suit about this many searches. A part that has fewer
+// spans than that is quicker to merge with the others than to search each time.
+pub fn Union.prepared_for(take self, searches: Int) -> Union {
+  claim every cycle: Int { result.has(cycle) == (old self).has(cycle) }
+
+  if @parts.size < 2 { return self }
+
+  quiet = Union { parts: @parts.filter(part => part.value.spans.size <= searches) }
+  busy = @parts.filter(part => part.value.spans.size > searches)
+  Union { parts: busy + [quiet.merged()] }
 }

@@ -1,3 +1,4 @@
+import ./cycles { max_cycles }
 import ./waves { wave, wave_of_bits }
 
 test "every three sets of five cycles combine as their bits do" {
@@ -6,8 +7,9 @@ test "every three sets of five cycles combine as their bits do" {
     for b in 0..32 {
       for c in 0..32 {
         parts: List<Frozen<CycleSet>> = [waves[a], waves[b], waves[c]]
-        expect intersection(parts) == waves[a & b & c].value
+        expect intersection(parts) == waves[a & b & c]
         expect Union { parts }.merged() == waves[a | b | c]
+        expect Union { parts }.prepared_for(1).merged() == waves[a | b | c]
       }
     }
   }
@@ -21,6 +23,11 @@ test "a union's next span is the earliest of any part's, and doesn't begin too s
   expect either.span_from(9) is none
 }
 
+test "only the parts that are quieter than the searches are merged" {
+  parts = ["#....", "#.#.#", "...#."].map(picture => Frozen.of(wave(picture)))
+  expect Union { parts }.prepared_for(2).parts == [parts[1], Frozen.of(wave("#..#."))]
+}
+
 test "a union of no parts has no cycles" {
   expect Union { parts: [] }.span_from(0) is none
   expect Union { parts: [] }.merged().value == CycleSet()
@@ -31,6 +38,6 @@ test "the longest sets are combined at once" {
   early.add(0, max_cycles - 1)
   late.add(1, max_cycles)
   parts: List<Frozen<CycleSet>> = [Frozen.of(late), Frozen.of(early)]
-  expect intersection(parts).spans == [Span { start: 1, end: max_cycles - 1 }]
+  expect intersection(parts).value.spans == [Span { start: 1, end: max_cycles - 1 }]
   expect Union { parts }.merged().value.spans == [Span { start: 0, end: max_cycles }]
 }

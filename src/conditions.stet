@@ -67,7 +67,7 @@ fn Finder.alternative_cycles(edit self, alternative: Alternative) -> Frozen<Cycl
 
   if alternative is [only] { return @term_cycles(only) }
   if @alternatives.get(alternative) is some(known) { return known }
-  cycles = Frozen.of(combined.intersection(alternative.map(term => @term_cycles(term))))
+  cycles = combined.intersection(alternative.map(term => @term_cycles(term)))
   @alternatives[alternative] = cycles
   cycles
 }

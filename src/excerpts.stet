@@ -31,9 +31,10 @@ pub fn Layout.new(recorded: Trace, names: [Text], context: Cycle) -> Layout {
     every name: Text { result.shows(name) == names.has(name) }
   }
 
-  var columns = List<Column>()
+  var columns = List<Column>(), seen = Set<Str>()
   for name in names {
-    if columns.any(column => column.name == name) { continue }
+    if seen.has(name) { continue }
+    seen.add(name)
     signal = recorded.signal(name)
     columns.push(Column { name, signal, width: max(name.size, signal.width) })
   }

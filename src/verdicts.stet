@@ -124,17 +124,22 @@ pub fn judge(edit finder: Finder, property: Property) -> Verdict {
   }
 
   triggers = finder.cycles(property.trigger).merged()
+  trigger_count = triggers.value.count()
   responses = finder.cycles(property.response)
-  cancels = finder.cycles(property.unless)
-  unanswered =
-    checker.unanswered(triggers.value, Window { responses, cancels, bound: property.bound })
+  window = Window {
+    responses: responses.prepared_for(trigger_count),
+    cancels: finder.cycles(property.unless).prepared_for(trigger_count),
+    bound: property.bound,
+  }
+
+  unanswered = checker.unanswered(triggers.value, window)
 
   // Every trigger is inside the trace, so counting up to its end counts them all.
   prove triggers.value.end() <= finder.recorded.cycle_count
 
   Verdict {
     property,
-    trigger_count: triggers.value.count(),
+    trigger_count,
     cancelled_count: unanswered.cancelled.count(),
     responses,
     failed: take unanswered.failed,

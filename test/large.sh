@@ -36,6 +36,18 @@ awk -v property="$property" 'BEGIN {
   }
 }' | expect_entries busy "$property"
 
+# The same, where the slow grants in the first half are cancelled in their last cycle.
+awk 'BEGIN {
+  for (i = 0; i < 10000; i++) print (i < 5000 ? "rst 0*8 1 0*99991" : "rst 0*100000")
+}' >> busy
+property='rose(req) && rst!=1 -> fell(!gnt) || req && gnt within 8 unless rst'
+awk -v property="$property" 'BEGIN {
+  for (t = 500000000; t < 1000000000; t += 100000) {
+    printf "Trigger at cycle %d failed at cycle %d: %s\n", t, t + 8, property
+  }
+}' | expect_entries busy "$property"
+grep -qF '(5,000 of 1,000,000 triggers failed, 5,000 cancelled)' report
+
 # A million cycles that were exported with commas are one word, of which 200 characters are quoted.
 awk 'BEGIN { printf "req"; for (i = 0; i < 500000; i++) printf ",0,1"; print "" }' > commas
 code=0

@@ -41,6 +41,27 @@ for_channels 10000 'req@ -> state=DONE within 1' > shared
 for_channels 10000 'PASS  req@ -> state=DONE within 1  (1 trigger)' |
   expect_report 0 quiet -f shared
 
+# The busy signal is one term of every property's own trigger, response and reset.
+property='state!=B && state!=IDLE && !gnt@ && req@ || rose(gnt@) -> gnt@ || state=A within 1'
+for_channels 10000 "$property unless state=B || fell(req@) && !gnt@" > combined
+for_channels 10000 "PASS  $property unless state=B || fell(req@) && !gnt@  (1 trigger)" |
+  expect_report 0 quiet -f combined
+
+# One property with a term for each of a thousand channels, which take turns a thousand times.
+awk 'BEGIN {
+  for (turn = 0; turn < 1000; turn++) {
+    for (i = 0; i < 1000; i++) {
+      print "req" i, "0*" 4 * i + 1, 1, "0*" 4000 - 4 * i
+      print "gnt" i, "0*" 4 * i + 2, 1, "0*" 3999 - 4 * i
+    }
+  }
+}' > turns
+any_request="$(for_channels 999 'req@ ||' | tr '\n' ' ')req999"
+any_grant="$(for_channels 999 'gnt@ ||' | tr '\n' ' ')gnt999"
+no_request="$(for_channels 999 '!req@ &&' | tr '\n' ' ')!req999"
+property="$any_request -> $any_grant within 1 unless $no_request"
+echo "PASS  $property  (1,000,000 triggers, 1,000,000 cancelled)" | expect_report 0 turns "$property"
+
 # A hundred thousand channels, which each fail three times.
 for_channels 100000 'req@ 1*3\ngnt@ 0*3' > stuck
 for_channels 100000 'req@ -> gnt@ within 0' > own
@@ -50,3 +71,8 @@ for_channels 100000 'req@ -> gnt@ within 0' > own
     for_channels 100000 "Trigger at cycle $t failed at cycle $t: req@ -> gnt@ within 0"
   done
 } | expect_report 1 stuck -f own --context 0
+
+# One property that names all of those channels.
+property="$(for_channels 99999 'req@ && gnt@ ||' | tr '\n' ' ')req99999 -> !gnt99999 within 0"
+echo "$property" > all
+echo "PASS  $property  (3 triggers)" | expect_report 0 stuck -f all
