@@ -78,7 +78,15 @@ Term is Shown {
 
 Condition is Shown {
   fn text(self) -> Text {
-    @alternatives.map(alternative => alternative.map(term => "{term}").join(" && ")).join(" || ")
+    var written = ""
+    for alternative in @alternatives {
+      if not written.is_empty() { written.add(" || ") }
+      for at, term in alternative {
+        written.add(if at == 0 { "{term}" } else { " && {term}" })
+      }
+    }
+
+    written
   }
 }
 
@@ -169,7 +177,9 @@ fn cut_unless(words: [Str]) -> [Str] {
 
 pub fn parse(text: Str) -> Property {
   (name, promise) = cut_name(text)
-  spaced = promise.replace("->", " -> ").replace("&&", " && ").replace("||", " || ")
+  var spaced = promise.replace("->", " -> ")
+  if spaced.has('&') { spaced = spaced.replace("&&", " && ") }
+  if spaced.has('|') { spaced = spaced.replace("||", " || ") }
   words = spaced.words().list()
   (trigger, after_trigger) = cut_condition(words)
   ["->", ..] = after_trigger else fail misshapen()

@@ -8,7 +8,7 @@ import ./properties { Condition, Property }
 import ./traces { Trace }
 
 pub data Verdict {
-  property: Property,
+  property: read Property,
   trigger_count: Int,
   cancelled_count: Int,
   responses: Union,
@@ -79,6 +79,7 @@ pub spec fn Verdict.is_true_of(self, recorded: Trace) -> Bool {
 }
 
 pub fn judge(edit finder: Finder, property: Property) -> Verdict {
+  from property
   claim identical(finder.recorded, old finder.recorded)
 
   // A property is refused for a missing signal, or a bus that's tested as a bit, and nothing else.

@@ -2,37 +2,39 @@ import ./syntax { Mistake }
 import ./waves { wave }
 
 fn judged(recorded: Trace, property: Property) -> Verdict {
+  from property
+
   var fresh = Finder(recorded)
   judge(edit fresh, property)
 }
 
-fn verdict(property: Str) -> Verdict {
+fn verdict(property: Property) -> Verdict {
   recorded = traces.parse("""
     req    1 0 x 1 0 0
     gnt    0 1 0 z x 0
     state  IDLE*2 RUN*2 IDLE 1
     """)
-  judged(recorded, properties.parse(property))
+  judged(recorded, property)
 }
 
 test "an unknown bit is neither a trigger nor a response" {
-  expect verdict("req -> gnt within 2").trigger_count == 2
-  expect verdict("req -> gnt within 2").failed == wave("...#..")
-  expect verdict("!req -> !gnt within 0").failed == wave(".#..#.")
+  expect verdict(properties.parse("req -> gnt within 2")).trigger_count == 2
+  expect verdict(properties.parse("req -> gnt within 2")).failed == wave("...#..")
+  expect verdict(properties.parse("!req -> !gnt within 0")).failed == wave(".#..#.")
 }
 
 test "any value can be a trigger or a response" {
-  expect verdict("state=RUN -> state=IDLE within 1").failed == wave("..#...")
-  expect not verdict("req=x -> req within 1").is_violated()
+  expect verdict(properties.parse("state=RUN -> state=IDLE within 1")).failed == wave("..#...")
+  expect not verdict(properties.parse("req=x -> req within 1")).is_violated()
 }
 
 test "a signal that's missing, or isn't a bit, is refused" {
-  expect verdict("req -> grant within 1") fails Mistake {
+  expect verdict(properties.parse("req -> grant within 1")) fails Mistake {
     message: "the trace has no signal named \"grant\"",
     ..,
   }
 
-  expect verdict("state -> gnt within 1") fails Mistake {
+  expect verdict(properties.parse("state -> gnt within 1")) fails Mistake {
     message: "state is IDLE at cycle 0, so it isn't a bit: write state=VALUE",
     ..,
   }
@@ -80,7 +82,7 @@ test "a term that makes no sense is refused, even if it can't affect the verdict
   wrong = each("flush", "flush!=1", "rose(state)", "fell(!state)")
   condition = each("req && !req && {wrong}", "{wrong} && req=2", "state!=OFF || {wrong}")
   shape = each("@ -> gnt within 1", "req=2 -> @ within 1", "req=2 -> gnt within 1 unless @")
-  expect verdict(shape.replace("@", condition)) fails Mistake { .. }
+  expect verdict(properties.parse(shape.replace("@", condition))) fails Mistake { .. }
 }
 
 test "the same terms mean something else when they're joined another way" {

@@ -5,9 +5,8 @@ import ./traces
 test "the properties' failed triggers are merged by trigger cycle, and not by deadline" {
   recorded = traces.parse("a 1*2 0 1\nb 0 1*2 0\nstuck 0*4")
   var finder = Finder(recorded)
-  results = ["a -> stuck within 9", "a -> a within 0", "b -> stuck within 1"].map(
-    text => verdicts.judge(edit finder, properties.parse(text))
-  )
+  wanted = properties.parse_file("a -> stuck within 9\na -> a within 0\nb -> stuck within 1")
+  results = wanted.map(property => verdicts.judge(edit finder, property))
 
   var queue = Queue(results), listed = List<(Int, Int, Int)>()
   while queue.pop() is some(next) { listed.push((next.trigger, next.index, next.deadline)) }
