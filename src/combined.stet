@@ -10,6 +10,11 @@ fn overlap(first: CycleSet, second: CycleSet) -> CycleSet {
 
   var common = CycleSet(), from: Cycle = 0
   while first.span_from(from) is some(one) and second.span_from(from) is some(other) {
+    invariant common.end() <= from
+    invariant every cycle: Int {
+      common.has(cycle) == (cycle < from and first.has(cycle) and second.has(cycle))
+    }
+
     start = max(from, max(one.start, other.start))
     end = min(one.end, other.end)
     if start < end { common.add(start, end) }
@@ -17,6 +22,10 @@ fn overlap(first: CycleSet, second: CycleSet) -> CycleSet {
   }
 
   common
+}
+
+spec fn all_have(sets: [Frozen<CycleSet>], cycle: Int) -> Bool {
+  every set in sets { set.value.has(cycle) }
 }
 
 fn is_quieter(first: Frozen<CycleSet>, second: Frozen<CycleSet>) -> Bool {
@@ -33,6 +42,10 @@ pub fn intersection(take sets: List<Frozen<CycleSet>>) -> Frozen<CycleSet> {
 
   var pending = Heap.of(sets, is_quieter)
   loop {
+    invariant every cycle: Int {
+      all_have(pending.items(), cycle) == all_have(old sets, cycle)
+    }
+
     first = pending.pop(is_quieter) else panic("there's always a set left")
     second = pending.pop(is_quieter) else return first
     pending.push(Frozen.of(overlap(first.value, second.value)), is_quieter)
@@ -50,7 +63,9 @@ pub spec fn Union.has(self, cycle: Int) -> Bool {
 // Returns some cycles that the union has, beginning with the earliest that isn't before `from`.
 pub fn Union.span_from(self, from: Cycle) -> Span? {
   claim if result is some(span) {
-    from <= span.start < span.end and every cycle in span.start..span.end { @has(cycle) }
+    from <= span.start < span.end
+      and @has(span.start)
+      and every cycle in span.start..span.end { @has(cycle) }
   }
 
   claim every cycle: Int {
@@ -68,6 +83,10 @@ pub fn Union.span_from(self, from: Cycle) -> Span? {
   earliest
 }
 
+spec fn covers(spans: [Span], cycle: Int) -> Bool {
+  any span in spans { span.start <= cycle < span.end }
+}
+
 // Returns the same cycles as one set.
 pub fn Union.merged(self) -> Frozen<CycleSet> {
   claim every cycle: Int { result.value.has(cycle) == @has(cycle) }
@@ -75,11 +94,25 @@ pub fn Union.merged(self) -> Frozen<CycleSet> {
   if @parts is [only] { return only }
 
   var spans = List<Span>()
-  for part in @parts { spans.extend(part.value.spans) }
+  for at, part in @parts {
+    invariant every cycle: Int {
+      covers(spans, cycle) == any done in @parts[..at] { done.value.has(cycle) }
+    }
+
+    spans.extend(part.value.spans)
+  }
+
   spans.sort_by_int(span => span.start)
+  prove every cycle: Int { covers(spans, cycle) == @has(cycle) }
 
   var all = CycleSet()
-  for span in spans {
+  for at, span in spans {
+    // The set has the spans that are done, and no gap after the start of any that's left.
+    invariant every cycle: Int { all.has(cycle) == covers(spans[..at], cycle) }
+    invariant every cycle: Int {
+      if at < spans.size and spans[at].start <= cycle < all.end() { all.has(cycle) }
+    }
+
     start = max(span.start, all.end())
     if start < span.end { all.add(start, span.end) }
   }

@@ -10,6 +10,8 @@ spec fn are_true(recorded: Trace, alternative: [Term], cycle: Int) -> Bool {
 }
 
 pub spec fn holds(recorded: Trace, condition: Condition, cycle: Int) -> Bool {
+  claim if result { 0 <= cycle < recorded.cycle_count }
+
   any alternative in condition.alternatives { are_true(recorded, alternative, cycle) }
 }
 
@@ -67,7 +69,13 @@ fn Finder.alternative_cycles(edit self, alternative: Alternative) -> Frozen<Cycl
 
   if alternative is [only] { return @term_cycles(only) }
   if @alternatives.get(alternative) is some(known) { return known }
-  cycles = combined.intersection(alternative.map(term => @term_cycles(term)))
+
+  sets = alternative.map(term => @term_cycles(term))
+  prove every at, term in alternative {
+    every cycle: Int { sets[at].value.has(cycle) == is_true(@recorded, term, cycle) }
+  }
+
+  cycles = combined.intersection(sets)
   @alternatives[alternative] = cycles
   cycles
 }

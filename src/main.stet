@@ -164,6 +164,20 @@ spec fn is_shown_to_hold(recorded: Trace, property: Property) -> Bool {
   }
 }
 
+proof fn passing_shows_it_holds(recorded: Trace, property: Property) {
+  require is_ever_answered(recorded, property)
+  require every t: Int { not fails_at(recorded, property, t) }
+  claim is_shown_to_hold(recorded, property)
+
+  prove every t: Int {
+    if holds(recorded, property.trigger, t) {
+      is_answered_at(recorded, property, t) or verdicts.is_cancelled_at(recorded, property, t)
+    }
+  } by {
+    verdicts.has_one_fate(recorded, property, t)
+  }
+}
+
 fn run(options: Options) -> u8 {
   // The exit code is 1 if any trigger of any property failed in the trace, or if a property that
   // must trigger had no trigger answered. Otherwise it's 0.
@@ -223,6 +237,12 @@ fn run(options: Options) -> u8 {
   if results.any(verdict => verdict.is_failure(options.must_trigger)) {
     some_failed
   } else {
+    prove every property in wanted {
+      if options.must_trigger { is_shown_to_hold(recorded, property) }
+    } by {
+      passing_shows_it_holds(recorded, property)
+    }
+
     all_passed
   }
 }

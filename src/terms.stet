@@ -15,6 +15,8 @@ spec fn passes(recorded: Trace, tested: Test, cycle: Int) -> Bool {
 
 // No test passes before cycle 0, so there a term can rise and can't fall.
 pub spec fn is_true(recorded: Trace, term: Term, cycle: Int) -> Bool {
+  claim if result { 0 <= cycle < recorded.cycle_count }
+
   now = passes(recorded, term.test, cycle)
   earlier = passes(recorded, term.test, cycle - 1)
   match term.edge {

@@ -70,6 +70,24 @@ pub spec fn cancellations_in(recorded: Trace, property: Property) -> Int {
   range_list(0, recorded.cycle_count).count(t => is_cancelled_at(recorded, property, t))
 }
 
+// Before any cycle, the triggers outnumber the cancelled ones exactly if one had another fate.
+proof fn fates_add_up(recorded: Trace, property: Property, end: Int) {
+  require 0 <= end
+  decreases end
+
+  spec triggers = range_list(0, end).count(t => holds(recorded, property.trigger, t))
+  spec cancelled = range_list(0, end).count(t => is_cancelled_at(recorded, property, t))
+  claim triggers >= cancelled
+  claim (triggers > cancelled) == any t in 0..end {
+    is_answered_at(recorded, property, t) or fails_at(recorded, property, t)
+  }
+
+  if end > 0 {
+    fates_add_up(recorded, property, end - 1)
+    has_one_fate(recorded, property, end - 1)
+  }
+}
+
 // All that the verdict says about its property is what the trace shows.
 pub spec fn Verdict.is_true_of(self, recorded: Trace) -> Bool {
   @trigger_count == triggers_in(recorded, @property)
@@ -133,10 +151,23 @@ pub fn judge(edit finder: Finder, property: Property) -> Verdict {
     bound: property.bound,
   }
 
+  prove every cycle: Int {
+    window.responses.has(cycle) == holds(finder.recorded, property.response, cycle)
+      and window.cancels.has(cycle) == holds(finder.recorded, property.unless, cycle)
+  }
+
   unanswered = checker.unanswered(triggers.value, window)
+  prove every t: Int {
+    unanswered.failed.has(t) == fails_at(finder.recorded, property, t)
+  }
+
+  prove every t: Int {
+    unanswered.cancelled.has(t) == is_cancelled_at(finder.recorded, property, t)
+  }
 
   // Every trigger is inside the trace, so counting up to its end counts them all.
   prove triggers.value.end() <= finder.recorded.cycle_count
+  prove unanswered.cancelled.end() <= finder.recorded.cycle_count
 
   Verdict {
     property,
@@ -159,6 +190,8 @@ pub fn Verdict.is_failure(self, must_trigger: Bool) -> Bool {
     if @is_true_of(recorded) {
       result == (@is_violated() or (must_trigger and not is_ever_answered(recorded, @property)))
     }
+  } by {
+    fates_add_up(recorded, @property, recorded.cycle_count)
   }
 
   @is_violated() or (must_trigger and @trigger_count == @cancelled_count)
@@ -168,6 +201,8 @@ pub fn Verdict.failure_count(self) -> Int {
   claim (result > 0) == @is_violated()
   claim every recorded: Trace {
     if @is_true_of(recorded) { result == failures_in(recorded, @property) }
+  } by {
+    prove if @is_true_of(recorded) { @failed.end() <= recorded.cycle_count }
   }
 
   @failed.count()
