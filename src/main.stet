@@ -13,9 +13,21 @@ import ./verdicts { Verdict, fails_at, is_answered_at, is_ever_answered, makes_s
 
 // Checks a signal trace for properties such as 'req -> gnt within 8', and reports each trigger that
 // got no response in time.
+//
+// TRIGGER, RESPONSE and CONDITION are each one or more terms joined by && or ||. && binds tighter,
+// and there's no grouping. A term has no spaces, and is a test or an edge:
+// SIGNAL, !SIGNAL  the bit is 1, or is 0
+// SIGNAL=VALUE     the signal has that value
+// SIGNAL!=VALUE    it has another value, and isn't unknown (x or z)
+// rose(TEST)       the test is true, and wasn't in the cycle before (or this is cycle 0)
+// fell(TEST)       the test was true in the cycle before, isn't now, and the signal isn't unknown
+// Beware that rose(req) sees back-to-back requests as one if req never drops.
+//
+// `unless` cancels a trigger if CONDITION is true in its window, no later than its response:
+// 'rose(req) && mode!=OFF -> gnt || err within 8 unless rst'
 data Options {
   trace_file: cli.FileOrDash,  // lines such as `req 0*10 1 0*5`, or - for standard input
-  properties: List<Text>,      // [NAME:] TRIGGER -> RESPONSE within N
+  properties: List<Text>,      // [NAME:] TRIGGER -> RESPONSE within N [unless CONDITION]
   files: List<cli.File>,       // check the properties in this file too, one on each line
   show: List<Text>,            // show this signal's values in every entry too
   context: Cycle = 2,          // cycles to show each side of a trigger and of its deadline

@@ -298,6 +298,20 @@ test "the help describes --must-trigger" with scenarios {
   })
 }
 
+test "the help describes every form of a property, and warns about rose" with scenarios {
+  part = each(
+    "within N [unless CONDITION]",
+    "&& binds tighter",
+    "SIGNAL!=VALUE",
+    "rose(TEST)",
+    "fell(TEST)",
+    "rose(req) sees back-to-back requests as one if req never drops",
+  )
+  with_tool(() => {
+    expect run_command("--help").stdout.words().list().join(" ").contains(part)
+  })
+}
+
 test "bit ranges are accepted in a trace, a condition, --show and a property's name"
     with scenarios {
   with_tool(() => {
