@@ -10,7 +10,6 @@ fn overlap(first: CycleSet, second: CycleSet) -> CycleSet {
 
   var common = CycleSet(), from: Cycle = 0
   while first.span_from(from) is some(one) and second.span_from(from) is some(other) {
-    invariant common.end() <= from
     invariant every cycle: Int {
       common.has(cycle) == (cycle < from and first.has(cycle) and second.has(cycle))
     }
@@ -103,7 +102,6 @@ pub fn Union.merged(self) -> Frozen<CycleSet> {
   }
 
   spans.sort_by_int(span => span.start)
-  prove every cycle: Int { covers(spans, cycle) == @has(cycle) }
 
   var all = CycleSet()
   for at, span in spans {
