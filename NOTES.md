@@ -45,7 +45,8 @@ None.
 - A name has ASCII letters, digits, `_ . / $ [ ]` and bit ranges, and doesn't begin with a digit. A
   value has ASCII letters, digits and `_ . - '`. Case matters in both.
 - A bit range is `[`, one or more digits, `:`, one or more digits, and `]`. It can be anywhere in a
-  name, and is the only place there for a colon. It's just part of the spelling, and selects no bits.
+  name, and is the only place there for a colon. It's just part of the spelling, and selects no
+  bits.
 - A property's name ends at the first colon that's outside a bit range. With no such colon, it has
   no name.
 - A trace with no signals, a run of 0 cycles, a file with no properties, and a command with no
@@ -56,5 +57,5 @@ None.
 - Where a message says `but found "WORD"`, a word of more than 200 characters (Unicode code points,
   not bytes) is cut to its first 200, followed by `...` inside the quotes. Nothing else in a message
   is cut, not even the command-line property that it begins with, and reports cut nothing.
-- Quitting the pager early leaves the exit code as the verdict. A closed pipe, as with `| head`, ends
-  the command with 141.
+- Quitting the pager early leaves the exit code as the verdict. A closed pipe, as with `| head`,
+  ends the command with 141.

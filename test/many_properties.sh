@@ -60,7 +60,8 @@ any_request="$(for_channels 999 'req@ ||' | tr '\n' ' ')req999"
 any_grant="$(for_channels 999 'gnt@ ||' | tr '\n' ' ')gnt999"
 no_request="$(for_channels 999 '!req@ &&' | tr '\n' ' ')!req999"
 property="$any_request -> $any_grant within 1 unless $no_request"
-echo "PASS  $property  (1,000,000 triggers, 1,000,000 cancelled)" | expect_report 0 turns "$property"
+echo "PASS  $property  (1,000,000 triggers, 1,000,000 cancelled)" |
+  expect_report 0 turns "$property"
 
 # A hundred thousand channels, which each fail three times.
 for_channels 100000 'req@ 1*3\ngnt@ 0*3' > stuck
