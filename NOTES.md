@@ -18,18 +18,28 @@ None.
 7. With `--must-trigger`, the exit code is 0 only if no trigger failed and every property had a
    trigger answered.
 8. `--must-trigger` never adds, removes or changes an entry.
-9. A command that gave a report before `--must-trigger`, bit ranges, `!=`, edges, `&&`, `||` and
-   `unless` were added gives the same report and exit code now.
+9. A command that gave a report before `--must-trigger`, bit ranges, `!=`, edges, `&&`, `||`,
+   `unless`, `--from` and `--to` were added gives the same report and exit code now.
 10. Time and memory go by the run, and not by the cycle or the bound.
+11. No cycle outside the range that `--from` and `--to` give is counted as a trigger, or has an
+    entry. So the other rules here are about the range's triggers.
+12. Every cycle number in a report is the trace's own, whatever the range.
 
 ## Other rules
 - A trigger that's neither answered nor cancelled when the trace ends is a violation, with t+N as
   its failure cycle.
 - A trigger that's true for five cycles is five triggers. A cycle is one trigger, however many terms
   are true in it.
-- A property whose trigger is true in no cycle passes, since `state=ERROR` may rightly never happen.
-  With `--must-trigger` it fails: its line reads `FAIL  PROPERTY  (never triggered)`, it has no
-  entry, and the exit code is 1.
+- The range only chooses the triggers. Each is judged against the whole trace, by rule 1, so a
+  response or an `unless` condition after `--to` still counts, an edge at `--from` goes by the cycle
+  before it, and an entry is the same as without the range. A bus that's tested as a bit is refused
+  even if it only has a bit's values in the range.
+- A `--to` beyond the trace means its last cycle. A `--from` that's beyond the trace's last cycle,
+  or greater than `--to`, is refused. If it's both, the message is about `--to`.
+- With either option, the report's first line gives the range, even if that's the whole trace.
+- A property whose trigger is true in no cycle of the range passes, since `state=ERROR` may rightly
+  never happen. With `--must-trigger` it fails: its line reads `FAIL  PROPERTY  (never triggered)`,
+  it has no entry, and the exit code is 1.
 - A property whose triggers were all cancelled passes too. With `--must-trigger` it fails: its line
   reads `FAIL  PROPERTY  (5 triggers, 5 cancelled)`, it has no entry, and the exit code is 1.
 - A property is spelled with one space each side of `->`, `&&`, `||` and `unless`, and its terms as
