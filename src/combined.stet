@@ -23,6 +23,20 @@ fn overlap(first: CycleSet, second: CycleSet) -> CycleSet {
   common
 }
 
+// Returns the set's cycles that are in the span. A span that covers the set from cycle 0 costs
+// nothing.
+pub fn clipped(set: Frozen<CycleSet>, span: Span) -> Frozen<CycleSet> {
+  claim every cycle: Int {
+    result.value.has(cycle) == (set.value.has(cycle) and span.has(cycle))
+  }
+
+  if span.start == 0 and set.value.end() <= span.end { return set }
+
+  var kept = CycleSet()
+  if span.start < span.end { kept.add(span.start, span.end) }
+  Frozen.of(overlap(set.value, kept))
+}
+
 spec fn all_have(sets: [Frozen<CycleSet>], cycle: Int) -> Bool {
   every set in sets { set.value.has(cycle) }
 }

@@ -41,3 +41,21 @@ test "the longest sets are combined at once" {
   expect intersection(parts).value.spans == [Span { start: 1, end: max_cycles - 1 }]
   expect Union { parts }.merged().value.spans == [Span { start: 0, end: max_cycles }]
 }
+
+test "every set of six cycles is clipped to every span as its bits are" {
+  for bits in 0..64 {
+    for start in 0..=7 {
+      for end in start..=7 {
+        expect clipped(Frozen.of(wave_of_bits(bits)), Span { start, end }).value
+          == wave_of_bits(bits & ((1 << end) - (1 << start)))
+      }
+    }
+  }
+}
+
+test "the longest set is clipped at once" {
+  var always = CycleSet()
+  always.add(0, max_cycles)
+  inner = Span { start: 1, end: max_cycles - 1 }
+  expect clipped(Frozen.of(always), inner).value.spans == [inner]
+}

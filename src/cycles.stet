@@ -8,6 +8,8 @@ pub type Cycle = Int where 0 <= it <= max_cycles
 // The cycles from `start` up to, but not including, `end`.
 pub data Span { start: Cycle, end: Cycle }
 
+pub spec fn Span.has(self, cycle: Int) -> Bool { @start <= cycle < @end }
+
 pub type CycleSet { pub readonly spans: List<Span> }
   // No span is empty, and the spans are in order with gaps between them.
   claim every span in @spans { span.start < span.end }
