@@ -4,12 +4,13 @@ import io
 import system
 import user
 import ./conditions { Finder, holds }
-import ./cycles { Cycle }
+import ./cycles { Cycle, Span }
 import ./properties { Property }
+import ./ranges { Range }
 import ./report { Report }
 import ./syntax { Mistake }
 import ./traces { Trace }
-import ./verdicts { Verdict, fails_at, is_answered_at, is_ever_answered, makes_sense }
+import ./verdicts { Verdict, fails_at, is_answered_at, makes_sense }
 
 // Checks a signal trace for properties such as 'req -> gnt within 8', and reports each trigger that
 // got no response in time.
@@ -25,6 +26,9 @@ import ./verdicts { Verdict, fails_at, is_answered_at, is_ever_answered, makes_s
 //
 // `unless` cancels a trigger if CONDITION is true in its window, no later than its response:
 // 'rose(req) && mode!=OFF -> gnt || err within 8 unless rst'
+//
+// --from and --to only choose the triggers. Each is still judged against the whole trace, so a
+// response after --to counts, and cycles keep their numbers.
 data Options {
   trace_file: cli.FileOrDash,  // lines such as `req 0*10 1 0*5`, or - for standard input
   properties: List<Text>,      // [NAME:] TRIGGER -> RESPONSE within N [unless CONDITION]
@@ -33,6 +37,8 @@ data Options {
   context: Cycle = 2,          // cycles to show each side of a trigger and of its deadline
   // fail any property whose trigger is true in no cycle, or is always cancelled
   must_trigger: Bool,
+  from: Cycle?,  // check only the triggers at cycle A or later
+  to: Cycle?,    // check only the triggers at cycle B or earlier
 }
 
 Options is cli.Cli {
@@ -40,7 +46,9 @@ Options is cli.Cli {
   properties as "PROPERTY",
   files as "-f --file FILE",
   show as "-s --show SIGNAL",
-  context as "-C --context N"
+  context as "-C --context N",
+  from as "--from A",
+  to as "--to B"
 }
 
 const all_passed = 0
@@ -125,16 +133,16 @@ fn read_properties(options: Options) -> List<Property> {
   all
 }
 
-fn judge_all(recorded: Trace, wanted: [Property]) -> List<Verdict> {
+fn judge_all(recorded: Trace, wanted: [Property], range: Span) -> List<Verdict> {
   claim succeeds == every property in wanted { makes_sense(recorded, property) }
 
   claim if succeeds {
     result.map(verdict => verdict.property) == wanted
-      and every verdict in result { verdict.is_true_of(recorded) }
+      and every verdict in result { verdict.is_true_of(recorded) and verdict.range == range }
   }
 
   var finder = Finder(recorded)
-  wanted.map(property => verdicts.judge(edit finder, property) catch e {
+  wanted.map(property => verdicts.judge(edit finder, property, range) catch e {
     fail refusal("'{property}'", e)
   })
 }
@@ -157,32 +165,40 @@ fn page(findings: Report) {
   }
 }
 
-spec fn is_any_violated(recorded: Trace, wanted: [Property]) -> Bool {
+// The cycle is neither before --from nor after --to. With neither option, that's every cycle.
+spec fn Options.covers(self, cycle: Int) -> Bool { (@from else cycle) <= cycle <= (@to else cycle) }
+
+spec fn is_any_violated(recorded: Trace, wanted: [Property], options: Options) -> Bool {
   any property in wanted {
-    any t: Int { fails_at(recorded, property, t) }
+    any t: Int { options.covers(t) and fails_at(recorded, property, t) }
   }
 }
 
-spec fn is_any_unchecked(recorded: Trace, wanted: [Property]) -> Bool {
-  any property in wanted { not is_ever_answered(recorded, property) }
-}
-
-// The property had a trigger answered, and each of its triggers is either answered or cancelled.
-spec fn is_shown_to_hold(recorded: Trace, property: Property) -> Bool {
-  (any t in 0..recorded.cycle_count { is_answered_at(recorded, property, t) }) and every t: Int {
-    if holds(recorded, property.trigger, t) {
-      is_answered_at(recorded, property, t) or verdicts.is_cancelled_at(recorded, property, t)
+spec fn is_any_unchecked(recorded: Trace, wanted: [Property], options: Options) -> Bool {
+  any property in wanted {
+    every t: Int {
+      not (options.covers(t) and is_answered_at(recorded, property, t))
     }
   }
 }
 
-proof fn passing_shows_it_holds(recorded: Trace, property: Property) {
-  require is_ever_answered(recorded, property)
-  require every t: Int { not fails_at(recorded, property, t) }
-  claim is_shown_to_hold(recorded, property)
+// In the range, the property had a trigger answered, and each trigger is answered or cancelled.
+spec fn is_shown_to_hold(recorded: Trace, property: Property, options: Options) -> Bool {
+  (any t in 0..recorded.cycle_count { options.covers(t) and is_answered_at(recorded, property, t) })
+    and every t: Int {
+      if options.covers(t) and holds(recorded, property.trigger, t) {
+        is_answered_at(recorded, property, t) or verdicts.is_cancelled_at(recorded, property, t)
+      }
+    }
+}
+
+proof fn passing_shows_it_holds(recorded: Trace, property: Property, options: Options) {
+  require any t: Int { options.covers(t) and is_answered_at(recorded, property, t) }
+  require every t: Int { not (options.covers(t) and fails_at(recorded, property, t)) }
+  claim is_shown_to_hold(recorded, property, options)
 
   prove every t: Int {
-    if holds(recorded, property.trigger, t) {
+    if options.covers(t) and holds(recorded, property.trigger, t) {
       is_answered_at(recorded, property, t) or verdicts.is_cancelled_at(recorded, property, t)
     }
   } by {
@@ -191,13 +207,13 @@ proof fn passing_shows_it_holds(recorded: Trace, property: Property) {
 }
 
 fn run(options: Options) -> u8 {
-  // The exit code is 1 if any trigger of any property failed in the trace, or if a property that
-  // must trigger had no trigger answered. Otherwise it's 0.
+  // The exit code is 1 if any trigger of any property failed in the range, or if a property that
+  // must trigger had no trigger answered there. Otherwise it's 0.
   claim if succeeds {
     any read_properties(_) returned wanted {
       any read_trace(_) returned recorded {
-        is_failure = is_any_violated(recorded, wanted)
-          or (options.must_trigger and is_any_unchecked(recorded, wanted))
+        is_failure = is_any_violated(recorded, wanted, options)
+          or (options.must_trigger and is_any_unchecked(recorded, wanted, options))
         result == if is_failure { 1 } else { 0 }
       }
     }
@@ -207,7 +223,7 @@ fn run(options: Options) -> u8 {
   claim if succeeds and options.must_trigger and result == 0 {
     any read_properties(_) returned wanted {
       any read_trace(_) returned recorded {
-        every property in wanted { is_shown_to_hold(recorded, property) }
+        every property in wanted { is_shown_to_hold(recorded, property, options) }
       }
     }
   }
@@ -221,10 +237,27 @@ fn run(options: Options) -> u8 {
 
   claim if succeeds { page returned _ }
 
+  // The report's range is the cycles of that trace that the options cover, and it says so if asked.
+  claim before page(findings) {
+    every t: Int {
+      findings.range.cycles.has(t) == (0 <= t < findings.recorded.cycle_count and options.covers(t))
+    }
+  }
+
+  claim before page(findings) {
+    findings.range.is_given == (options.from is not none or options.to is not none)
+  }
+
+  // A --from that would check nothing never gets a report, and so can't be taken for a pass.
+  claim before page(findings) {
+    if options.from is some(first) { findings.range.cycles.has(first) }
+  }
+
   // It has no reason of its own to stop without a verdict.
   claim if fails {
     read_properties failed _
       or read_trace failed _
+      or Range.new failed _
       or judge_all failed _
       or Report.new failed _
       or page failed _
@@ -238,9 +271,13 @@ fn run(options: Options) -> u8 {
 
   wanted = read_properties(options)
   recorded = read_trace(options.trace_file)
-  results = judge_all(recorded, wanted)
+  range = Range(options.from, options.to, recorded.cycle_count) catch e {
+    fail refusal("--from", e)
+  }
+
+  results = judge_all(recorded, wanted, range.cycles)
   findings = Report(
-    recorded, results, options.show, options.context, options.must_trigger,
+    recorded, range, results, options.show, options.context, options.must_trigger,
   ) catch e {
     fail refusal("--show", e)
   }
@@ -250,9 +287,9 @@ fn run(options: Options) -> u8 {
     some_failed
   } else {
     prove every property in wanted {
-      if options.must_trigger { is_shown_to_hold(recorded, property) }
+      if options.must_trigger { is_shown_to_hold(recorded, property, options) }
     } by {
-      passing_shows_it_holds(recorded, property)
+      passing_shows_it_holds(recorded, property, options)
     }
 
     all_passed

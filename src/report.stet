@@ -3,6 +3,7 @@ import ./conditions { holds }
 import ./cycles { Cycle, Span }
 import ./excerpts { Layout }
 import ./properties { Property }
+import ./ranges { Range }
 import ./traces { Trace }
 import ./verdicts { Verdict, fails_at }
 import ./violations { Queue, Violation }
@@ -10,11 +11,14 @@ import ./violations { Queue, Violation }
 // There's one layout for each verdict.
 pub type Report {
   pub readonly recorded: read Trace,
+  pub readonly range: Range,
   pub readonly results: [Verdict],
   pub readonly must_trigger: Bool,
   layouts: List<Layout>,
 }
-  claim every verdict in @results { verdict.is_true_of(@recorded) }
+  claim every verdict in @results {
+    verdict.is_true_of(@recorded) and verdict.range == @range.cycles
+  }
   claim @layouts.size == @results.size
   claim every index, layout in @layouts {
     property = @results[index].property
@@ -33,14 +37,18 @@ pub spec fn Report.shows(self, names: [Text], context: Int) -> Bool {
 // Each entry shows its property's own signals, and then those in `also_shown`.
 pub fn Report.new(
   recorded: Trace,
+  range: Range,
   results: [Verdict],
   also_shown: [Text],
   context: Cycle,
   must_trigger: Bool,
 ) -> Report {
-  proved require every verdict in results { verdict.is_true_of(recorded) }
+  proved require every verdict in results {
+    verdict.is_true_of(recorded) and verdict.range == range.cycles
+  }
+
   claim if succeeds {
-    identical(result.recorded, recorded) and result.results == results
+    identical(result.recorded, recorded) and result.range == range and result.results == results
   }
 
   claim if succeeds {
@@ -63,11 +71,34 @@ pub fn Report.new(
     layouts.push(Layout(recorded, names, context))
   }
 
-  Report { recorded, results, must_trigger, layouts }
+  Report { recorded, range, results, must_trigger, layouts }
 }
 
 spec fn counted(count: Int, noun: [u8]) -> [u8] {
   decimal_with_commas(count) + " " + if count == 1 { noun } else { noun + "s" }
+}
+
+// The report's first line.
+fn coverage(range: Range, cycle_count: Cycle) -> Text {
+  // It gives the range exactly if one was asked for, by the trace's own cycle numbers.
+  spec first = range.cycles.start
+  spec last = range.cycles.end - 1
+  claim if range.is_given {
+    result
+      == "Checked "
+        + decimal_with_commas(last - first + 1)
+        + " of "
+        + counted(cycle_count, "cycle")
+        + ", from cycle {first} to cycle {last}."
+  } else {
+    result == "Checked " + counted(cycle_count, "cycle") + "."
+  }
+
+  whole = cycle_count.with_noun("cycle")
+  if not range.is_given { return "Checked {whole}." }
+
+  Span { start, end } = range.cycles
+  "Checked {(end - start).with_commas()} of {whole}, from cycle {start} to cycle {end - 1}."
 }
 
 // What the summary has to say of a property with this many triggers, of which this many failed and
@@ -104,9 +135,9 @@ fn outcome(verdict: Verdict, must_trigger: Bool) -> Text {
   // PASS or FAIL, and the counts, are what going through the trace a cycle at a time would give.
   claim every recorded: Trace {
     if verdict.is_true_of(recorded) {
-      triggers = verdicts.triggers_in(recorded, verdict.property)
-      failures = verdicts.failures_in(recorded, verdict.property)
-      cancelled = verdicts.cancellations_in(recorded, verdict.property)
+      triggers = verdicts.triggers_in(recorded, verdict.property, verdict.range)
+      failures = verdicts.failures_in(recorded, verdict.property, verdict.range)
+      cancelled = verdicts.cancellations_in(recorded, verdict.property, verdict.range)
       result == summary_line("{verdict.property}", triggers, failures, cancelled, must_trigger)
     }
   }
@@ -191,6 +222,7 @@ spec fn has_entry(index: Int, t: Int) -> Bool {
 fn Report.write_entry<E>(self, violation: Violation, add: fn([u8]) fails E) {
   proved require 0 <= violation.index < @results.size
   proved require is_real(@recorded, @results[violation.index].property, violation)
+  proved require @range.cycles.has(violation.trigger)
 
   add(heading(@recorded, @results[violation.index], violation))
   @layouts[violation.index].write(violation, add)
@@ -198,6 +230,8 @@ fn Report.write_entry<E>(self, violation: Violation, add: fn([u8]) fails E) {
 
 // Passes the report to `add`, a piece at a time.
 pub fn Report.write<E>(self, add: fn([u8]) fails E) {
+  claim if succeeds { coverage(@range, @recorded.cycle_count) called }
+
   // Every property has one line in the summary.
   claim if succeeds {
     outcome.calls.size == @results.size
@@ -211,16 +245,18 @@ pub fn Report.write<E>(self, add: fn([u8]) fails E) {
     }
   }
 
-  // Every trigger that failed in the trace gets an entry, unless the output stops.
+  // Every trigger that failed in the range gets an entry, unless the output stops.
   claim if succeeds {
     every index: Int, t: Int {
-      if 0 <= index < @results.size and fails_at(@recorded, @results[index].property, t) {
+      if 0 <= index < @results.size
+          and @range.cycles.has(t)
+          and fails_at(@recorded, @results[index].property, t) {
         has_entry(index, t)
       }
     }
   }
 
-  add("Checked {@recorded.cycle_count.with_noun("cycle")}.\n")
+  add("{coverage(@range, @recorded.cycle_count)}\n")
   for verdict in @results { add("{outcome(verdict, @must_trigger)}\n") }
 
   var queue = Queue(@results)

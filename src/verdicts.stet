@@ -2,13 +2,14 @@
 import ./checker
 import ./combined { Union }
 import ./conditions { Finder, holds }
-import ./cycles { CycleSet }
+import ./cycles { CycleSet, Span }
 import ./plain { Window }
 import ./properties { Condition, Property }
 import ./traces { Trace }
 
 pub data Verdict {
   property: read Property,
+  range: Span,  // The triggers are those in these cycles.
   trigger_count: Int,
   cancelled_count: Int,
   responses: Union,
@@ -27,7 +28,7 @@ pub spec fn is_absent(recorded: Trace, condition: Condition, start: Int, end: In
   every cycle in start..end { not holds(recorded, condition, cycle) }
 }
 
-// The three fates of a trigger at cycle t, in terms of the trace itself.
+// The three fates of a trigger at cycle t, in terms of the trace itself. No range affects them.
 pub spec fn fails_at(recorded: Trace, property: Property, t: Int) -> Bool {
   holds(recorded, property.trigger, t)
     and is_absent(recorded, property.response, t, t + property.bound + 1)
@@ -54,64 +55,72 @@ pub proof fn has_one_fate(recorded: Trace, property: Property, t: Int) {
     == Int(holds(recorded, property.trigger, t))
 }
 
-pub spec fn is_ever_answered(recorded: Trace, property: Property) -> Bool {
-  any t: Int { is_answered_at(recorded, property, t) }
+pub spec fn is_ever_answered(recorded: Trace, property: Property, range: Span) -> Bool {
+  any t: Int { range.has(t) and is_answered_at(recorded, property, t) }
 }
 
-pub spec fn triggers_in(recorded: Trace, property: Property) -> Int {
-  range_list(0, recorded.cycle_count).count(t => holds(recorded, property.trigger, t))
+pub spec fn triggers_in(recorded: Trace, property: Property, range: Span) -> Int {
+  range_list(0, recorded.cycle_count)
+    .count(t => range.has(t) and holds(recorded, property.trigger, t))
 }
 
-pub spec fn failures_in(recorded: Trace, property: Property) -> Int {
-  range_list(0, recorded.cycle_count).count(t => fails_at(recorded, property, t))
+pub spec fn failures_in(recorded: Trace, property: Property, range: Span) -> Int {
+  range_list(0, recorded.cycle_count).count(t => range.has(t) and fails_at(recorded, property, t))
 }
 
-pub spec fn cancellations_in(recorded: Trace, property: Property) -> Int {
-  range_list(0, recorded.cycle_count).count(t => is_cancelled_at(recorded, property, t))
+pub spec fn cancellations_in(recorded: Trace, property: Property, range: Span) -> Int {
+  range_list(0, recorded.cycle_count)
+    .count(t => range.has(t) and is_cancelled_at(recorded, property, t))
 }
 
 // Before any cycle, the triggers outnumber the cancelled ones exactly if one had another fate.
-proof fn fates_add_up(recorded: Trace, property: Property, end: Int) {
+proof fn fates_add_up(recorded: Trace, property: Property, range: Span, end: Int) {
   require 0 <= end
   decreases end
 
-  spec triggers = range_list(0, end).count(t => holds(recorded, property.trigger, t))
-  spec cancelled = range_list(0, end).count(t => is_cancelled_at(recorded, property, t))
+  spec triggers =
+    range_list(0, end).count(t => range.has(t) and holds(recorded, property.trigger, t))
+  spec cancelled =
+    range_list(0, end).count(t => range.has(t) and is_cancelled_at(recorded, property, t))
   claim triggers >= cancelled
   claim (triggers > cancelled) == any t in 0..end {
-    is_answered_at(recorded, property, t) or fails_at(recorded, property, t)
+    range.has(t) and (is_answered_at(recorded, property, t) or fails_at(recorded, property, t))
   }
 
   if end > 0 {
-    fates_add_up(recorded, property, end - 1)
+    fates_add_up(recorded, property, range, end - 1)
     has_one_fate(recorded, property, end - 1)
   }
 }
 
 // All that the verdict says about its property is what the trace shows.
 pub spec fn Verdict.is_true_of(self, recorded: Trace) -> Bool {
-  @trigger_count == triggers_in(recorded, @property)
-    and @cancelled_count == cancellations_in(recorded, @property)
-    and (every t: Int { @failed.has(t) == fails_at(recorded, @property, t) })
+  @trigger_count == triggers_in(recorded, @property, @range)
+    and @cancelled_count == cancellations_in(recorded, @property, @range)
+    and (every t: Int {
+      @failed.has(t) == (@range.has(t) and fails_at(recorded, @property, t))
+    })
     and (every t: Int { @responses.has(t) == holds(recorded, @property.response, t) })
 }
 
-pub fn judge(edit finder: Finder, property: Property) -> Verdict {
+// Judges the triggers in `range`. Their windows may run past it, and see the whole trace.
+pub fn judge(edit finder: Finder, property: Property, range: Span) -> Verdict {
   from property
   claim identical(finder.recorded, old finder.recorded)
 
   // A property is refused for a missing signal, or a bus that's tested as a bit, and nothing else.
   claim succeeds == makes_sense(finder.recorded, property)
 
-  claim if succeeds { result.property == property }
+  claim if succeeds { result.property == property and result.range == range }
   claim if succeeds { result.is_true_of(finder.recorded) }
 
-  // A trigger at cycle t fails exactly when neither the response nor the `unless` condition is true
-  // in cycles t through t + bound.
+  // A trigger at cycle t of the range fails exactly when neither the response nor the `unless`
+  // condition is true in cycles t through t + bound.
   claim if succeeds {
     every t: Int {
       result.failed.has(t)
-        == (holds(finder.recorded, property.trigger, t)
+        == (range.has(t)
+          and holds(finder.recorded, property.trigger, t)
           and every cycle in t..t + property.bound + 1 {
             not holds(finder.recorded, property.response, cycle)
               and not holds(finder.recorded, property.unless, cycle)
@@ -122,7 +131,7 @@ pub fn judge(edit finder: Finder, property: Property) -> Verdict {
   // A trigger that passes has a response or a reset of its own, neither too early nor too late.
   claim if succeeds {
     every t: Int {
-      if holds(finder.recorded, property.trigger, t) and not result.failed.has(t) {
+      if range.has(t) and holds(finder.recorded, property.trigger, t) and not result.failed.has(t) {
         any cycle: Int {
           (holds(finder.recorded, property.response, cycle)
               or holds(finder.recorded, property.unless, cycle))
@@ -135,14 +144,16 @@ pub fn judge(edit finder: Finder, property: Property) -> Verdict {
   // Without `unless`, no trigger is withdrawn.
   claim if succeeds and property.unless.alternatives.is_empty() { result.cancelled_count == 0 }
 
-  // Nothing is reported at a cycle that isn't in the trace.
+  // Nothing is reported at a cycle that isn't in the trace, or isn't in the range.
   claim if succeeds {
     every t: Int {
-      if result.failed.has(t) { 0 <= t < finder.recorded.cycle_count }
+      if result.failed.has(t) {
+        0 <= t < finder.recorded.cycle_count and range.start <= t < range.end
+      }
     }
   }
 
-  triggers = finder.cycles(property.trigger).merged()
+  triggers = combined.clipped(finder.cycles(property.trigger).merged(), range)
   trigger_count = triggers.value.count()
   responses = finder.cycles(property.response)
   window = Window {
@@ -158,11 +169,11 @@ pub fn judge(edit finder: Finder, property: Property) -> Verdict {
 
   unanswered = checker.unanswered(triggers.value, window)
   prove every t: Int {
-    unanswered.failed.has(t) == fails_at(finder.recorded, property, t)
+    unanswered.failed.has(t) == (range.has(t) and fails_at(finder.recorded, property, t))
   }
 
   prove every t: Int {
-    unanswered.cancelled.has(t) == is_cancelled_at(finder.recorded, property, t)
+    unanswered.cancelled.has(t) == (range.has(t) and is_cancelled_at(finder.recorded, property, t))
   }
 
   // Every trigger is inside the trace, so counting up to its end counts them all.
@@ -171,6 +182,7 @@ pub fn judge(edit finder: Finder, property: Property) -> Verdict {
 
   Verdict {
     property,
+    range,
     trigger_count,
     cancelled_count: unanswered.cancelled.count(),
     responses,
@@ -188,10 +200,11 @@ pub fn Verdict.is_violated(self) -> Bool {
 pub fn Verdict.is_failure(self, must_trigger: Bool) -> Bool {
   claim every recorded: Trace {
     if @is_true_of(recorded) {
-      result == (@is_violated() or (must_trigger and not is_ever_answered(recorded, @property)))
+      result
+        == (@is_violated() or (must_trigger and not is_ever_answered(recorded, @property, @range)))
     }
   } by {
-    fates_add_up(recorded, @property, recorded.cycle_count)
+    fates_add_up(recorded, @property, @range, recorded.cycle_count)
   }
 
   @is_violated() or (must_trigger and @trigger_count == @cancelled_count)
@@ -200,7 +213,7 @@ pub fn Verdict.is_failure(self, must_trigger: Bool) -> Bool {
 pub fn Verdict.failure_count(self) -> Int {
   claim (result > 0) == @is_violated()
   claim every recorded: Trace {
-    if @is_true_of(recorded) { result == failures_in(recorded, @property) }
+    if @is_true_of(recorded) { result == failures_in(recorded, @property, @range) }
   } by {
     prove if @is_true_of(recorded) { @failed.end() <= recorded.cycle_count }
   }

@@ -1,11 +1,14 @@
+import ./cycles { max_cycles }
 import ./syntax { Mistake }
 import ./waves { wave }
+
+const everywhere = Span { start: 0, end: max_cycles }
 
 fn judged(recorded: Trace, property: Property) -> Verdict {
   from property
 
   var fresh = Finder(recorded)
-  judge(edit fresh, property)
+  judge(edit fresh, property, everywhere)
 }
 
 fn verdict(property: Property) -> Verdict {
@@ -66,10 +69,15 @@ test "names and values are compared as they're spelled" {
 test "a verdict doesn't depend on the properties that were judged before it" {
   recorded = traces.parse("bus 1 2 1 0\nbit 0 1 0 0")
   var reused = Finder(recorded)
-  expect judge(edit reused, properties.parse("bus=1 -> bit within 1")).failed == wave("..#.")
-  expect judge(edit reused, properties.parse("bus=1 -> !bit within 0")).failed == wave("....")
-  expect judge(edit reused, properties.parse("bit -> bus=1 within 0")).failed == wave(".#..")
-  expect judge(edit reused, properties.parse("bus -> bit within 1")) fails Mistake { .. }
+  expect judge(edit reused, properties.parse("bus=1 -> bit within 1"), everywhere).failed
+    == wave("..#.")
+  expect judge(edit reused, properties.parse("bus=1 -> !bit within 0"), everywhere).failed
+    == wave("....")
+  expect judge(edit reused, properties.parse("bit -> bus=1 within 0"), everywhere).failed
+    == wave(".#..")
+  expect judge(edit reused, properties.parse("bus -> bit within 1"), everywhere) fails Mistake {
+    ..,
+  }
 }
 
 test "!= is true of any other value, unless the whole value is x or z" {
@@ -94,7 +102,7 @@ test "the same terms mean something else when they're joined another way" {
     ("a && !b", "..#."),
     ("a", "..##"),
   ] {
-    expect judge(edit reused, properties.parse("{trigger} -> stuck within 0")).failed
+    expect judge(edit reused, properties.parse("{trigger} -> stuck within 0"), everywhere).failed
       == wave(cycles)
   }
 }
