@@ -825,3 +825,49 @@ test "the help describes --from and --to" with scenarios {
     expect run_command("--help").stdout.words().list().join(" ").contains(part)
   })
 }
+
+test "a response or a reset after --to still settles a trigger in the range" with scenarios {
+  with_tool(() => {
+    write_file("t", "req 0 1 0*3\ngnt 0*3 1 0\nrst 0*2 1 0*2\n")
+    expect run_command("--to 1 t 'req -> gnt within 2' 'req -> gnt within 1 unless rst'")
+      == CommandResult {
+        stdout: """
+          Checked 2 of 5 cycles, from cycle 0 to cycle 1.
+          PASS  req -> gnt within 2  (1 trigger)
+          PASS  req -> gnt within 1 unless rst  (1 trigger, 1 cancelled)
+
+          """,
+      }
+  })
+}
+
+test "an edge at --from goes by the cycle before it" with scenarios {
+  with_tool(() => {
+    write_file("t", "held 1*4\ndropped 1*2 0*2\n")
+    wanted = "'rose(held) -> !held within 0' 'fell(dropped) -> held within 0'"
+    expect run_command("--from 2 t {wanted}") == CommandResult {
+      stdout: """
+        Checked 2 of 4 cycles, from cycle 2 to cycle 3.
+        PASS  rose(held) -> !held within 0  (never triggered)
+        PASS  fell(dropped) -> held within 0  (1 trigger)
+
+        """,
+    }
+  })
+}
+
+test "an entry is the same with a range, though it shows cycles outside it" with scenarios {
+  with_tool(() => {
+    whole = run_command("bus 'req -> gnt within 4'").stdout.split_text("\nTrigger").list()
+    ranged = run_command("--from 2 --to 2 bus 'req -> gnt within 4'").stdout
+    expect ranged.split_text("\nTrigger").list()[1..] == [whole[1]]
+  })
+}
+
+test "a bus is refused as a bit, even if it only shows that outside the range" with scenarios {
+  property = "a -> a within 0"
+  with_tool(() => {
+    expect run_command("{each("--to 1", "--from 3")} - '{property}'", input: "a 0 1 2 1 0")
+      == refused("'{property}': a is 2 at cycle 2, so it isn't a bit: write a=VALUE")
+  })
+}

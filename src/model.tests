@@ -131,13 +131,38 @@ fn Promise.written(self) -> Text {
   "{name}{@trigger.written()} -> {@response.written()} within {@bound}{unless}"
 }
 
+type Limit = Int where 0 <= it <= 40
+
+// The values of --from and --to.
+data Limits { from: Limit? = none, to: Limit? = none }
+
+fn Limits.allow(self, cycle: Int) -> Bool {
+  not (@from is some(from) and cycle < from) and not (@to is some(to) and cycle > to)
+}
+
+fn Limits.first_line(self, samples: [Sample]) -> Text {
+  length = samples.size.with_noun("cycle")
+  if self == Limits {} { return "Checked {length}.\n" }
+
+  checked = List.filled_by(samples.size, cycle => cycle).filter(cycle => @allow(cycle))
+  ends = "from cycle {checked[0]} to cycle {checked[checked.size - 1]}"
+  "Checked {checked.size} of {length}, {ends}.\n"
+}
+
+fn Limits.refusal(self, samples: [Sample]) -> Text? {
+  from = try @from
+  if @to is some(to) and from > to { return "cycle {from} is after --to, which is cycle {to}" }
+  if from < samples.size { return none }
+  "cycle {from} is after the trace ends, at cycle {samples.size - 1}"
+}
+
 // The cycles of the triggers that came to each end.
 data Fates { answered: List<Int> = [], cancelled: List<Int> = [], failed: List<Int> = [] }
 
-fn Promise.fates(self, samples: [Sample]) -> Fates {
+fn Promise.fates(self, samples: [Sample], limits: Limits) -> Fates {
   var open = List<Int>(), fates = Fates {}
   for cycle in 0..samples.size {
-    if @trigger.is_true(samples, cycle) { open.push(cycle) }
+    if limits.allow(cycle) and @trigger.is_true(samples, cycle) { open.push(cycle) }
     if @unless?.is_true(samples, cycle) == true { fates.cancelled += open.split_off(0) }
     if @response.is_true(samples, cycle) { fates.answered += open.split_off(0) }
     if open.first() == cycle - @bound { fates.failed.push(open.remove(0)) }
@@ -147,8 +172,8 @@ fn Promise.fates(self, samples: [Sample]) -> Fates {
   fates
 }
 
-fn Promise.summary(self, samples: [Sample], must_trigger: Bool) -> Text {
-  Fates { answered, cancelled, failed } = @fates(samples)
+fn Promise.summary(self, samples: [Sample], limits: Limits, must_trigger: Bool) -> Text {
+  Fates { answered, cancelled, failed } = @fates(samples, limits)
   count = answered.size + cancelled.size + failed.size
   var counts = if count == 0 { "never triggered" } else { count.with_noun("trigger") }
   if failed.size > 0 { counts = "{failed.size} of {counts} failed" }
@@ -214,12 +239,17 @@ fn expected(
   shown: [Wire],
   context: Int,
   must_trigger: Bool,
+  limits: Limits,
 ) -> CommandResult {
-  promises = given.sorted_by(promise => Int(promise.from))
-  var stdout = "Checked {samples.size.with_noun("cycle")}.\n"
-  for promise in promises { stdout += promise.summary(samples, must_trigger) }
+  if limits.refusal(samples) is some(reason) {
+    return CommandResult { exit_code: 2, stderr: "monitor: --from: {reason}\n" }
+  }
 
-  failed = promises.map(promise => promise.fates(samples).failed)
+  promises = given.sorted_by(promise => Int(promise.from))
+  var stdout = limits.first_line(samples)
+  for promise in promises { stdout += promise.summary(samples, limits, must_trigger) }
+
+  failed = promises.map(promise => promise.fates(samples, limits).failed)
   for t in 0..samples.size {
     for index, promise in promises {
       if failed[index].has(t) {
@@ -229,7 +259,7 @@ fn expected(
   }
 
   none_failed = failed.all(cycles => cycles.is_empty())
-  all_checked = promises.all(promise => not promise.fates(samples).answered.is_empty())
+  all_checked = promises.all(promise => not promise.fates(samples, limits).answered.is_empty())
   is_pass = none_failed and (all_checked or not must_trigger)
   CommandResult { exit_code: if is_pass { 0 } else { 1 }, stdout }
 }
@@ -260,6 +290,7 @@ test "the whole report matches a cycle-by-cycle model" (
   shown: Wires,
   context: Context?,
   must_trigger: Bool,
+  limits: Limits,
 ) with scenarios {
   var input = "", samples = List<Sample>()
   for (sample, length) in runs {
@@ -271,8 +302,16 @@ test "the whole report matches a cycle-by-cycle model" (
   if context is some(cycles) { options += " -C {cycles}" }
   if must_trigger { options += " --must-trigger" }
 
+  var range = ""
+  if limits.from is some(cycle) { range += " --from {cycle}" }
+  if limits.to is some(cycle) { range += " --to {cycle}" }
+
+  // Every input is checked whole too, since its range may be refused.
   scenarios.run(main.main, autostart: false, () => {
-    expect run_command("-{options}{property_arguments(promises)}", input: input)
-      == expected(samples, promises, shown, context else 2, must_trigger)
+    command = "-{options}{property_arguments(promises)}"
+    expect run_command(command, input: input)
+      == expected(samples, promises, shown, context else 2, must_trigger, Limits {})
+    expect run_command(command + range, input: input)
+      == expected(samples, promises, shown, context else 2, must_trigger, limits)
   })
 }

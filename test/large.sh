@@ -20,6 +20,8 @@ END
 property='req -> gnt within 1000000000000000000'
 echo "Trigger at cycle 999999999999999999 failed at cycle 1999999999999999999: $property" |
   expect_entries longest "$property"
+echo "Trigger at cycle 999999999999999999 failed at cycle 1999999999999999999: $property" |
+  expect_entries longest "$property" --from 1 --to 1000000000000000000
 
 # Four million runs. Each of a million requests is granted after 8 cycles, except that every
 # hundredth takes 9.
@@ -36,7 +38,15 @@ awk -v property="$property" 'BEGIN {
   }
 }' | expect_entries busy "$property"
 
-# The same, where the slow grants in the first half are cancelled in their last cycle.
+# The same from just after one slow request through another, which is granted outside the range.
+awk -v property="$property" 'BEGIN {
+  for (t = 200000; t <= 900000000; t += 100000) {
+    printf "Trigger at cycle %d failed at cycle %d: %s\n", t, t + 8, property
+  }
+}' | expect_entries busy "$property" --from 100001 --to 900000000
+grep -qF '(8,999 of 899,900 triggers failed)' report
+
+# The whole trace again, where the slow grants in the first half are cancelled in their last cycle.
 awk 'BEGIN {
   for (i = 0; i < 10000; i++) print (i < 5000 ? "rst 0*8 1 0*99991" : "rst 0*100000")
 }' >> busy

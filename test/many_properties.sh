@@ -47,6 +47,11 @@ for_channels 10000 "$property unless state=B || fell(req@) && !gnt@" > combined
 for_channels 10000 "PASS  $property unless state=B || fell(req@) && !gnt@  (1 trigger)" |
   expect_report 0 quiet -f combined
 
+# The busy signal is every property's trigger, and the range has few of its runs.
+for_channels 10000 'state=A -> !req@ within 0' > ranged
+for_channels 10000 'PASS  state=A -> !req@ within 0  (5 triggers)' |
+  expect_report 0 quiet -f ranged --from 2000000 --to 2000009
+
 # One property with a term for each of a thousand channels, which take turns a thousand times.
 awk 'BEGIN {
   for (turn = 0; turn < 1000; turn++) {
