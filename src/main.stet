@@ -266,6 +266,11 @@ fn run(options: Options) -> u8 {
   // The options are passed on whole.
   claim before read_properties(given) { identical(given, options) }
   claim before read_trace(file) { identical(file, options.trace_file) }
+  claim before Range.new(first, last_cycle, cycle_count) {
+    (first, last_cycle) == (options.from, options.to)
+      and (last read_trace returned recorded and cycle_count == recorded.cycle_count)
+  }
+
   claim before page(findings) { findings.shows(options.show, options.context) }
   claim before page(findings) { findings.must_trigger == options.must_trigger }
 

@@ -167,6 +167,10 @@ pub fn judge(edit finder: Finder, property: Property, range: Span) -> Verdict {
       and window.cancels.has(cycle) == holds(finder.recorded, property.unless, cycle)
   }
 
+  prove every t: Int {
+    triggers.value.has(t) == (range.has(t) and holds(finder.recorded, property.trigger, t))
+  }
+
   unanswered = checker.unanswered(triggers.value, window)
   prove every t: Int {
     unanswered.failed.has(t) == (range.has(t) and fails_at(finder.recorded, property, t))
