@@ -67,3 +67,70 @@ These follow the documents, or aren't ruled out by them, but could hurt a user.
    `state=A`. That's within the costs that README.md gives.
 6. **On a terminal with no `less` and no `$PAGER`, there's no report,** even of two lines. The
    command says "the pager didn't start", and exits with 3. Should it just print the report?
+
+## 2027-01-07, again, at 9eecfb4
+No wrong verdict, entry or exit code was found. There are two bugs of memory. The code is as it was
+for the review above, so its bugs and questions are still open.
+
+**Tried,** on the built program, where that review didn't look:
+- 40,000 traces and files of properties, most with a byte or two added, cut or changed, against a
+  new grammar and model. All agreed on what's refused, the exit code and the entries' cycles.
+- NOTES.md's rule 9, with builds from before each of the last three tickets, on those same inputs.
+  Wherever an old build gave a report, today's gave the same bytes and exit code.
+- A trace of 4.4 GB with a violation at its very end, from a file and a pipe (11 s and 9.6 GB).
+  Also 400,000 names of 500 characters, 10,000 `--file`s and 10,000 `--show`s.
+- A pipe, a FIFO, a reader and a pager that each stall for over two minutes. Non-blocking input and
+  output, input that breaks midway, a limit on the report's size, and signals while reading or
+  writing. None made a partial trace or a lost report look like a verdict.
+- Ctrl-Z and `fg` in `less` and `vim`, a pipeline as the pager, and pagers that are blank or killed.
+- The memory that many different terms and alternatives take.
+
+### Bugs
+**1. Each different `!=` term keeps 32 MB, on a bus that's `x` between transfers.** There's a
+property for each of 300 addresses, that the bus moves on from it. The trace is 24 MB.
+
+    awk 'BEGIN { for (i = 0; i < 2000000; i++) print "addr a" i % 1000, "x" }' > idle.trace
+    seq 0 299 | sed 's/.*/addr=a& -> addr!=a& within 4/' > moves.props
+    tmp/main idle.trace -f moves.props
+
+- Right: 300 lines of PASS, in about 300 MB. README.md says that a term costs "one pass over its
+  signal's runs", and gives memory only to the trace, to `&&` and to failed triggers. There's no
+  `&&` here, and nothing fails. With `idle` in place of `x`, the command takes 280 MB.
+- Seen: the right report, with a peak of **9.9 GB**. A hundred properties took 3.4 GB. At that rate
+  all 1,000 addresses need 32 GB, which is more than this machine has, so I didn't run them.
+
+**2. A trigger with `||` takes memory by all its alternatives' runs, even where they coincide.** One
+property says that `valid` is acknowledged if any of 128 channels is enabled. With no grouping,
+this is the way to write that as one property. The trace is 20 MB.
+
+    awk 'BEGIN { for (i = 0; i < 2000000; i++) print "valid 0 1"
+                 for (i = 0; i < 128; i++) print "en" i, "1*4000000"
+                 print "ack 1*4000000" }' > any.trace
+    any=$(seq 0 127 | sed 's/.*/valid\&\&en&/' | paste -sd'|' | sed 's/|/||/g')
+    tmp/main any.trace "$any -> ack within 1"
+
+- Right: one line of PASS, in 4.4 GB at most. That's what README.md allows for the 128 `&&`s, and
+  what the same condition takes as a response. It says that a property then takes "memory by its
+  stretches of failed triggers", and there are none. The trigger is true in just the cycles that
+  `valid` is, and `valid -> ack within 1` takes 0.7 s and 270 MB.
+- Seen: the right report, after 38 s and with a peak of **12.2 GB**. With 64 channels it's 6.2 GB.
+
+### For the owner to decide
+These follow the documents, or aren't ruled out by them, but could hurt a user.
+
+1. **Asking for two ranges checks only the last, and can exit with 0.** On `req 1 0 0 1 0 0` and
+   `gnt 0 0 0 0 1 0`, `req -> gnt within 1` fails with `--from 0 --to 2`. With `--from 3 --to 5`
+   added, it passes, even with `--must-trigger`. Only the report's first line shows it. Should a
+   repeated `--from` or `--to` be refused?
+2. **An unknown value in a trigger hides a request.** On `req 1 0 1 0`, `gnt 1 0 0 0` and
+   `mode ON ON x x`, `req && mode!=OFF -> gnt within 1` passes, even with `--must-trigger`, though
+   the second request is never granted. Should the summary count the cycles that were unknown?
+3. **VHDL's uninitialized `U` counts as a response to `!=`.** On `req 1 0 0` and `gnt U U 0`,
+   `req -> gnt within 2` is refused, since `gnt` "isn't a bit". But `req -> gnt!=0 within 2` passes,
+   though there's no grant. This is like `xxxx` above. Should `U` be unknown?
+4. **A property for each value of a bus takes a pass for each.** With four million runs of `addr`
+   over 4,096 values, the 4,096 properties `addr=aN -> ack within 4` took 87 s, against under 1 s
+   for one. That's the cost that README.md gives.
+5. **Quitting `less -K` with Ctrl-C loses the verdict.** The report was shown, but the command says
+   "couldn't show the report: the pager exited with 2", and exits with 3. NOTES.md says that
+   quitting early leaves the exit code as the verdict. Does an interrupt count as quitting?
