@@ -871,3 +871,89 @@ test "a bus is refused as a bit, even if it only shows that outside the range" w
       == refused("'{property}': a is 2 at cycle 2, so it isn't a bit: write a=VALUE")
   })
 }
+
+test "a bus of unknown bits isn't a response" with scenarios {
+  with_tool(() => {
+    write_file("t", "req 1 0 0\ndata 0000 xxxx 0000\n")
+    expect run_command("t 'req -> data!=0000 within 2'") == CommandResult {
+      exit_code: 1,
+      stdout: """
+        Checked 3 cycles.
+        FAIL  req -> data!=0000 within 2  (1 of 1 trigger failed)
+
+        Trigger at cycle 0 failed at cycle 2: req -> data!=0000 within 2
+          There's no response in the rest of the trace.
+          cycle  req  data
+              0  1    0000  <- trigger
+              1  0    xxxx
+              2  0    0000  <- deadline
+
+        """,
+    }
+  })
+}
+
+test "a wide unknown doesn't cancel or fall, and still matches as it's spelled" with scenarios {
+  with_tool(() => {
+    write_file("t", "req 1 0*5\ngnt 0*6\nerr 00 zz XZ 00 01 00\nbus 11 ZZZZ 11 xX 11 10\n")
+    wanted = [
+      "'req -> gnt within 3 unless err!=00'",
+      "'req -> fell(bus=11) within 4'",
+      "'rose(err!=00) -> bus=11 within 0'",
+      "'bus=ZZZZ -> err=XZ within 1'",
+    ]
+
+    expect run_command("-C 0 t {wanted.join(" ")}") == CommandResult {
+      exit_code: 1,
+      stdout: """
+        Checked 6 cycles.
+        FAIL  req -> gnt within 3 unless err!=00  (1 of 1 trigger failed)
+        FAIL  req -> fell(bus=11) within 4  (1 of 1 trigger failed)
+        PASS  rose(err!=00) -> bus=11 within 0  (1 trigger)
+        PASS  bus=ZZZZ -> err=XZ within 1  (1 trigger)
+
+        Trigger at cycle 0 failed at cycle 3: req -> gnt within 3 unless err!=00
+          There's no response in the rest of the trace.
+          cycle  req  gnt  err
+              0  1    0    00   <- trigger
+            ...
+              3  0    0    00   <- deadline
+
+        Trigger at cycle 0 failed at cycle 4: req -> fell(bus=11) within 4
+          The next response is at cycle 5, 1 cycle after the deadline.
+          cycle  req  bus
+              0  1    11    <- trigger
+            ...
+              4  0    11    <- deadline
+
+        """,
+    }
+  })
+}
+
+test "a value with any character but x or z is known" with scenarios {
+  with_tool(() => {
+    write_file("t", "req 1*7\ndata 00x0 0x10 8'hxx U TX xxxx z\n")
+    wanted = ["'req -> data!=0000 within 0'", "'data=xxxx -> data=z within 1'"]
+
+    expect run_command("-C 0 t {wanted.join(" ")}") == CommandResult {
+      exit_code: 1,
+      stdout: """
+        Checked 7 cycles.
+        FAIL  req -> data!=0000 within 0  (2 of 7 triggers failed)
+        PASS  data=xxxx -> data=z within 1  (1 trigger)
+
+        Trigger at cycle 5 failed at cycle 5: req -> data!=0000 within 0
+          There's no response in the rest of the trace.
+          cycle  req  data
+              5  1    xxxx   <- trigger and deadline
+
+        Trigger at cycle 6 failed at cycle 6: req -> data!=0000 within 0
+          There's no response in the rest of the trace.
+          cycle  req  data
+              6  1    z      <- trigger and deadline
+
+        """,
+    }
+  })
+}
