@@ -17,6 +17,8 @@ table State | text: Str {
   idle      | "IDLE"
   wide      | "16'hbeef"
   unknown   | "X"
+  undriven  | "zZxX"
+  partial   | "x0z"
 }
 
 table Wire | text: Str {
@@ -35,7 +37,8 @@ table Test  | written: Str         | wire: Wire | values: Str {
   b_low     | "!top/b[0]"          | :b         | "0"
   bus_one   | "bus[15:0]=1"        | :bus       | "1"
   bus_wide  | "bus[15:0]=16'hbeef" | :bus       | "16'hbeef"
-  bus_busy  | "bus[15:0]!=IDLE"    | :bus       | "0 1 16'hbeef"
+  bus_busy  | "bus[15:0]!=IDLE"    | :bus       | "0 1 16'hbeef x0z"
+  bus_off   | "bus[15:0]=zZxX"     | :bus       | "zZxX"
 }
 
 type Length = Int where 1 <= it <= 4
@@ -78,7 +81,7 @@ fn Term.is_true(self, samples: [Sample], cycle: Int) -> Bool {
     :fell(tested) => cycle > 0
       and samples[cycle - 1].passes(tested)
       and not now.passes(tested)
-      and now.value(tested.wire).lower_ascii() is not "x" | "z"
+      and now.value(tested.wire).lower_ascii().replace("x", "").replace("z", "") != ""
   }
 }
 

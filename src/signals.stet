@@ -21,13 +21,11 @@ pub spec fn Signal.has_value(self, value: Str, cycle: Int) -> Bool {
   any run in @runs { run.start <= cycle < run.end and run.value == value }
 }
 
-// The signal has a value in this cycle, and it isn't x or z in either case.
+// The signal has a value in this cycle, and some character of it isn't x or z in either case.
 pub spec fn Signal.is_known(self, cycle: Int) -> Bool {
-  0 <= cycle < @cycle_count()
-    and not (@has_value("x", cycle)
-      or @has_value("X", cycle)
-      or @has_value("z", cycle)
-      or @has_value("Z", cycle))
+  any run in @runs {
+    run.start <= cycle < run.end and any c in run.value.bytes { c is not 'x' | 'X' | 'z' | 'Z' }
+  }
 }
 
 pub fn is_unknown(value: Str) -> Bool { value is "x" | "X" | "z" | "Z" }

@@ -75,6 +75,15 @@ pub fn cycles_where(recorded: Trace, term: Term) -> CycleSet {
     every cycle: Int { result.has(cycle) == is_true(recorded, term, cycle) }
   }
 
+  // A value that's all x and z, however wide, never makes `!=` or `fell` true.
+  claim if succeeds and (term.test.comparison is :unequal or term.edge == :fell) {
+    every value: Text, cycle: Int {
+      if result.has(cycle) and recorded.has_value(term.test.signal, value, cycle) {
+        any c in value.bytes { c is not 'x' | 'X' | 'z' | 'Z' }
+      }
+    }
+  }
+
   name = term.test.signal
   signal = recorded.signal(name)
 
