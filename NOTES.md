@@ -24,6 +24,7 @@ None.
 11. No cycle outside the range that `--from` and `--to` give is counted as a trigger, or has an
     entry. So the other rules here are about the range's triggers.
 12. Every cycle number in a report is the trace's own, whatever the range.
+13. An unknown value, however wide, never makes `!=` or `fell` true.
 
 ## Other rules
 - A trigger that's neither answered nor cancelled when the trace ends is a violation, with t+N as

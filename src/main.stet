@@ -19,9 +19,10 @@ import ./verdicts { Verdict, fails_at, is_answered_at, makes_sense }
 // and there's no grouping. A term has no spaces, and is a test or an edge:
 // SIGNAL, !SIGNAL  the bit is 1, or is 0
 // SIGNAL=VALUE     the signal has that value
-// SIGNAL!=VALUE    it has another value, and isn't unknown (x or z)
+// SIGNAL!=VALUE    it has another value, and isn't unknown
 // rose(TEST)       the test is true, and wasn't in the cycle before (or this is cycle 0)
 // fell(TEST)       the test was true in the cycle before, isn't now, and the signal isn't unknown
+// A value is unknown when every character of it is x, X, z or Z.
 // Beware that rose(req) sees back-to-back requests as one if req never drops.
 //
 // `unless` cancels a trigger if CONDITION is true in its window, no later than its response:

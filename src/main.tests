@@ -305,6 +305,7 @@ test "the help describes every form of a property, and warns about rose" with sc
     "SIGNAL!=VALUE",
     "rose(TEST)",
     "fell(TEST)",
+    "A value is unknown when every character of it is x, X, z or Z",
     "rose(req) sees back-to-back requests as one if req never drops",
   )
   with_tool(() => {

@@ -28,7 +28,7 @@ pub spec fn Signal.is_known(self, cycle: Int) -> Bool {
   }
 }
 
-pub fn is_unknown(value: Str) -> Bool { value is "x" | "X" | "z" | "Z" }
+pub fn is_unknown(value: Str) -> Bool { value.bytes.all(c => c is 'x' | 'X' | 'z' | 'Z') }
 
 pub fn Signal.cycle_count(self) -> Cycle {
   if @runs.last() is some(last) { last.end } else { 0 }

@@ -39,7 +39,7 @@ pub spec fn makes_sense(recorded: Trace, term: Term) -> Bool {
     and (term.test.comparison is not :bit or is_always_bit(recorded, term.test.signal))
 }
 
-fn is_bit_value(value: Str) -> Bool { value is "0" | "1" or signals.is_unknown(value) }
+fn is_bit_value(value: Str) -> Bool { value is "0" | "1" | "x" | "X" | "z" | "Z" }
 
 // Returns the first cycle of each span.
 fn rises(passing: CycleSet) -> CycleSet {

@@ -19,8 +19,14 @@ test "fell is true where a test stops being true, but not at cycle 0 or after th
 test "a test doesn't fall into an unknown, or on the way out of it" {
   unknown = each("x", "X", "z", "Z")
   expect found(each("fell(s)", "fell(s=1)", "fell(s!=0)"), "1 {unknown} 0") == wave("...")
-  expect found("fell(s=1)", "1 {unknown}{unknown} 0") == wave(".#.")
+  expect found("fell(s=1)", "1 {unknown}0 0") == wave(".#.")
   expect found("fell(s=x)", "x z x 0") == wave("...#")
+}
+
+test "a wide unknown makes neither != nor fell true" {
+  unknown = each("xx", "ZZ", "xXzZ", "z".repeat(999))
+  expect found(each("s!=1", "rose(s!=1)", "fell(s=1)"), "1 {unknown} 1") == wave("...")
+  expect found("fell(s!=0)", "1 {unknown} 0") == wave("...")
 }
 
 test "an edge is the test's, and not the value's" {

@@ -80,10 +80,10 @@ test "a verdict doesn't depend on the properties that were judged before it" {
   }
 }
 
-test "!= is true of any other value, unless the whole value is x or z" {
+test "!= is true of any other value, unless every character of it is x or z" {
   recorded = traces.parse("bus A B x X z Z xx 1x a\nstuck 0*9")
-  expect judged(recorded, properties.parse("bus!=A -> stuck within 0")).failed == wave(".#....###")
-  expect judged(recorded, properties.parse("bus!=x -> stuck within 0")).failed == wave("##....###")
+  expect judged(recorded, properties.parse("bus!=A -> stuck within 0")).failed == wave(".#.....##")
+  expect judged(recorded, properties.parse("bus!=x -> stuck within 0")).failed == wave("##.....##")
 }
 
 test "a term that makes no sense is refused, even if it can't affect the verdict" {
