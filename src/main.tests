@@ -958,3 +958,27 @@ test "a value with any character but x or z is known" with scenarios {
     }
   })
 }
+
+// The request at cycle 0 is never granted in time, and the one at cycle 3 is.
+const two_requests = "req 1 0 0 1 0 0\ngnt 0 0 0 0 1 0\n"
+
+test "a repeated --from or --to is refused, even with the same number" with scenarios {
+  (options, named) = each(
+    ("--from 0 --to 2 --from 3 --to 5", "--from"),
+    ("--to 2 --to 5 --from 0 --from 3", "--from"),
+    ("--from=3 --from 3", "--from"),
+    ("--to 5 --to 5", "--to"),
+    ("--to 2 --from 0 --to=5", "--to"),
+  )
+  with_tool(() => {
+    expect run_command("{options} - 'req -> gnt within 1'", input: two_requests)
+      == refused("{named}: it can only be given once (see --help)")
+  })
+}
+
+test "the other options can still be repeated" with scenarios {
+  with_tool(() => {
+    expect run_command("bus 'req -> gnt within 4' -C 3 --must-trigger -C 0 --must-trigger")
+      == run_command("bus 'req -> gnt within 4' -C 0")
+  })
+}
