@@ -976,6 +976,28 @@ test "a repeated --from or --to is refused, even with the same number" with scen
   })
 }
 
+type End = from | to
+type Place = Int where 0 <= it <= 7
+type Ends = List<(End, Place, Bool)> where it.size <= 4
+
+test "no command gets a verdict while a --from or --to that it gave is ignored" (ends: Ends)
+    with scenarios {
+  options = ends.map(((end, cycle, is_joined)) => {
+    "--{end.name}{if is_joined { "=" } else { " " }}{cycle}"
+  })
+
+  with_tool(() => {
+    checked = run_command("{options.join(" ")} - 'req -> gnt within 1'", input: two_requests)
+    if checked.exit_code == 2 {
+      expect checked.stdout == ""
+    } else {
+      for (end, cycle, _) in ends {
+        expect checked.stdout.lines()[0].contains("{end.name} cycle {min(cycle, 5)}")
+      }
+    }
+  })
+}
+
 test "the other options can still be repeated" with scenarios {
   with_tool(() => {
     expect run_command("bus 'req -> gnt within 4' -C 3 --must-trigger -C 0 --must-trigger")
