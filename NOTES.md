@@ -25,6 +25,7 @@ None.
     entry. So the other rules here are about the range's triggers.
 12. Every cycle number in a report is the trace's own, whatever the range.
 13. An unknown value, however wide, never makes `!=` or `fell` true.
+14. A command never gets a verdict while a `--from` or `--to` that it gave is ignored.
 
 ## Other rules
 - A trigger that's neither answered nor cancelled when the trace ends is a violation, with t+N as
@@ -37,7 +38,9 @@ None.
   even if it only has a bit's values in the range.
 - A `--to` beyond the trace means its last cycle. A `--from` that's beyond the trace's last cycle,
   or greater than `--to`, is refused. If it's both, the message is about `--to`.
-- With either option, the report's first line gives the range, even if that's the whole trace.
+- If `--context` is repeated, the last one counts.
+- With `--from` or `--to`, the report's first line gives the range, even if that's the whole
+  trace.
 - A property whose trigger is true in no cycle of the range passes, since `state=ERROR` may rightly
   never happen. With `--must-trigger` it fails: its line reads `FAIL  PROPERTY  (never triggered)`,
   it has no entry, and the exit code is 1.

@@ -29,7 +29,7 @@ import ./verdicts { Verdict, fails_at, is_answered_at, makes_sense }
 // 'rose(req) && mode!=OFF -> gnt || err within 8 unless rst'
 //
 // --from and --to only choose the triggers. Each is still judged against the whole trace, so a
-// response after --to counts, and cycles keep their numbers.
+// response after --to counts, and cycles keep their numbers. Each can only be given once.
 data Options {
   trace_file: cli.FileOrDash,  // lines such as `req 0*10 1 0*5`, or - for standard input
   properties: List<Text>,      // [NAME:] TRIGGER -> RESPONSE within N [unless CONDITION]
@@ -38,9 +38,12 @@ data Options {
   context: Cycle = 2,          // cycles to show each side of a trigger and of its deadline
   // fail any property whose trigger is true in no cycle, or is always cancelled
   must_trigger: Bool,
-  from: Cycle?,  // check only the triggers at cycle A or later
-  to: Cycle?,    // check only the triggers at cycle B or earlier
+  from: Limit,  // check only the triggers at cycle A or later
+  to: Limit,    // check only the triggers at cycle B or earlier
 }
+
+// It's a list so that a second value is refused. An optional would just keep the last.
+type Limit = List<Cycle> where it.size <= 1, "it can only be given once"
 
 Options is cli.Cli {
   trace_file as "TRACE",
@@ -166,8 +169,10 @@ fn page(findings: Report) {
   }
 }
 
-// The cycle is neither before --from nor after --to. With neither option, that's every cycle.
-spec fn Options.covers(self, cycle: Int) -> Bool { (@from else cycle) <= cycle <= (@to else cycle) }
+// The cycle is before no --from and after no --to. With neither option, that's every cycle.
+spec fn Options.covers(self, cycle: Int) -> Bool {
+  (every first in @from { first <= cycle }) and (every last in @to { cycle <= last })
+}
 
 spec fn is_any_violated(recorded: Trace, wanted: [Property], options: Options) -> Bool {
   any property in wanted {
@@ -246,12 +251,19 @@ fn run(options: Options) -> u8 {
   }
 
   claim before page(findings) {
-    findings.range.is_given == (options.from is not none or options.to is not none)
+    findings.range.is_given == (options.from.size + options.to.size > 0)
   }
 
   // A --from that would check nothing never gets a report, and so can't be taken for a pass.
   claim before page(findings) {
-    if options.from is some(first) { findings.range.cycles.has(first) }
+    every first in options.from { findings.range.cycles.has(first) }
+  }
+
+  // Nor is any --to overruled: the range reaches it, or else the end of the trace.
+  claim before page(findings) {
+    every to in options.to {
+      findings.range.cycles.end == min(to + 1, findings.recorded.cycle_count)
+    }
   }
 
   // It has no reason of its own to stop without a verdict.
@@ -268,7 +280,7 @@ fn run(options: Options) -> u8 {
   claim before read_properties(given) { identical(given, options) }
   claim before read_trace(file) { identical(file, options.trace_file) }
   claim before Range.new(first, last_cycle, cycle_count) {
-    (first, last_cycle) == (options.from, options.to)
+    (first, last_cycle) == (options.from.first(), options.to.first())
       and (last read_trace returned recorded and cycle_count == recorded.cycle_count)
   }
 
@@ -277,7 +289,7 @@ fn run(options: Options) -> u8 {
 
   wanted = read_properties(options)
   recorded = read_trace(options.trace_file)
-  range = Range(options.from, options.to, recorded.cycle_count) catch e {
+  range = Range(options.from.first(), options.to.first(), recorded.cycle_count) catch e {
     fail refusal("--from", e)
   }
 
@@ -302,11 +314,25 @@ fn run(options: Options) -> u8 {
   }
 }
 
+// The library says that any list can be repeated, which isn't so of a Limit.
+fn print_help(help: [LogLine]) {
+  for line in help {
+    text = line.unquoted()
+    is_limit = text.starts_with("  --from ") or text.starts_with("  --to ")
+    Console.print(if is_limit { text.trim_suffix(" (can be repeated)") } else { text[..] })
+  }
+}
+
 fn main() -> u8 {
   // Once the options are understood, 0 and 1 can only be the verdict.
   claim result >= 2 or cli.read<Options> failed _ or any run(_) returned code { code == result }
 
-  options = cli.read<Options>("monitor") catch e { return cli.report(e) }
+  options = cli.read<Options>("monitor", prints_help: false) catch e {
+    if e.reason is not :help { return cli.report(e) }
+    print_help(e.help)
+    return 0
+  }
+
   run(options) catch stop {
     io.report(stop.exit_code, "monitor: {system.unquoted_line(stop.message)}")
   }

@@ -827,6 +827,15 @@ test "the help describes --from and --to" with scenarios {
   })
 }
 
+test "the help says that only --file and --show can be repeated" with scenarios {
+  with_tool(() => {
+    help = run_command("--help")
+    expect (help.exit_code, help.stderr) == (0, "")
+    repeatable = help.stdout.lines().filter(line => line.contains("can be repeated"))
+    expect repeatable.map(line => line.trim()[..2]) == ["-f", "-s"]
+  })
+}
+
 test "a response or a reset after --to still settles a trigger in the range" with scenarios {
   with_tool(() => {
     write_file("t", "req 0 1 0*3\ngnt 0*3 1 0\nrst 0*2 1 0*2\n")
