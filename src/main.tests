@@ -1013,3 +1013,38 @@ test "the other options can still be repeated" with scenarios {
       == run_command("bus 'req -> gnt within 4' -C 0")
   })
 }
+
+test "a bus that's unknown between transfers only moves on to a known value" with scenarios {
+  with_tool(() => {
+    write_file("t", "addr a0 x a1 x a0 xx a0 x x a2 x\n")
+    wanted = [
+      "'addr=a0 -> addr!=a0 within 4'",
+      "'addr=a1 -> addr!=a1 within 4'",
+      "'addr=a2 -> addr!=a2 within 4'",
+    ]
+
+    expect run_command("-C 0 t {wanted.join(" ")}") == CommandResult {
+      exit_code: 1,
+      stdout: """
+        Checked 11 cycles.
+        FAIL  addr=a0 -> addr!=a0 within 4  (1 of 3 triggers failed)
+        PASS  addr=a1 -> addr!=a1 within 4  (1 trigger)
+        FAIL  addr=a2 -> addr!=a2 within 4  (1 of 1 trigger failed)
+
+        Trigger at cycle 4 failed at cycle 8: addr=a0 -> addr!=a0 within 4
+          The next response is at cycle 9, 1 cycle after the deadline.
+          cycle  addr
+              4  a0    <- trigger
+            ...
+              8  x     <- deadline
+
+        Trigger at cycle 9 failed at cycle 13: addr=a2 -> addr!=a2 within 4
+          There's no response, but the trace ends at cycle 10, before the deadline.
+          cycle  addr
+              9  a2    <- trigger
+            ...
+
+        """,
+    }
+  })
+}
