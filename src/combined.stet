@@ -8,16 +8,32 @@ fn overlap(first: CycleSet, second: CycleSet) -> CycleSet {
     result.has(cycle) == (first.has(cycle) and second.has(cycle))
   }
 
-  var common = CycleSet(), from: Cycle = 0
-  while first.span_from(from) is some(one) and second.span_from(from) is some(other) {
+  var common = CycleSet(), i = 0, j = 0
+  spec var from = 0
+  while first.spans.get(i) is some(one) and second.spans.get(j) is some(other) {
+    invariant 0 <= i and 0 <= j and common.end() <= from
     invariant every cycle: Int {
       common.has(cycle) == (cycle < from and first.has(cycle) and second.has(cycle))
     }
 
-    start = max(from, max(one.start, other.start))
+    invariant every span in first.spans[..i] { span.end <= from }
+    invariant every span in second.spans[..j] { span.end <= from }
+    invariant if i < first.spans.size and j < second.spans.size {
+      from <= max(first.spans[i].start, second.spans[j].start)
+    }
+
+    start = max(one.start, other.start)
     end = min(one.end, other.end)
-    if start < end { common.add(start, end) }
-    from = max(start, end)
+    if start < end {
+      common.add(start, end)
+      if one.end == end { i += 1 } else { j += 1 }
+    } else if one.end == end {
+      i = first.position_from(start)
+    } else {
+      j = second.position_from(start)
+    }
+
+    spec from = max(start, end)
   }
 
   common

@@ -60,6 +60,14 @@ pub fn CycleSet.add(edit self, start: Cycle, end: Cycle) {
   }
 }
 
+// Returns the position of the span that has the cycle `from`, or else of the next span after it.
+pub fn CycleSet.position_from(self, from: Int) -> Size {
+  claim result <= @spans.size
+  claim every at, span in @spans { (at < result) == (span.end <= from) }
+
+  @spans.partition_point(span => span.end <= from)
+}
+
 // Returns the span that has the cycle `from`, or else the next span after it.
 pub fn CycleSet.span_from(self, from: Int) -> Span? {
   claim if result is some(span) { from < span.end and @spans.has(span) }
@@ -67,7 +75,7 @@ pub fn CycleSet.span_from(self, from: Int) -> Span? {
     if from <= cycle and @has(cycle) { result is some(span) and span.start <= cycle }
   }
 
-  try @spans.get(@spans.partition_point(span => span.end <= from))
+  try @spans.get(@position_from(from))
 }
 
 // Returns the earliest cycle in the set that isn't before `from`.
