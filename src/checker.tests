@@ -1,13 +1,13 @@
 import ./combined { Union }
 import ./cycles { max_cycles }
-import ./waves { alone, wave_of_bits }
+import ./waves { wave_of_bits }
 
 test "every trace of six cycles gets the same verdicts as it does one cycle at a time" {
   waves = List.filled_by(64, bits => wave_of_bits(bits))
   for triggers in waves {
     for responses in waves {
       for bound in 0..=6 {
-        window = Window { responses: alone(responses), cancels: Union { parts: [] }, bound }
+        window = Window { responses: Union.of(responses), cancels: Union { parts: [] }, bound }
         expect unanswered(triggers, window) == plain.unanswered(triggers, window)
       }
     }
@@ -19,7 +19,7 @@ test "so does every trace of five cycles with a condition that cancels" {
   for responses in waves {
     for cancels in waves {
       for bound in 0..=4 {
-        window = Window { responses: alone(responses), cancels: alone(cancels), bound }
+        window = Window { responses: Union.of(responses), cancels: Union.of(cancels), bound }
         for triggers in waves {
           expect unanswered(triggers, window) == plain.unanswered(triggers, window)
         }
@@ -29,7 +29,7 @@ test "so does every trace of five cycles with a condition that cancels" {
 }
 
 fn judged(triggers: CycleSet, responses: CycleSet, cancels: CycleSet, bound: Cycle) -> Unanswered {
-  unanswered(triggers, Window { responses: alone(responses), cancels: alone(cancels), bound })
+  unanswered(triggers, Window { responses: Union.of(responses), cancels: Union.of(cancels), bound })
 }
 
 test "the longest trace is judged at once, whatever the bound" {

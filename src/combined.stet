@@ -1,5 +1,5 @@
 // Combines sets of cycles, as `&&` and `||` do.
-import ./cycles { Cycle, CycleSet, Span }
+import ./cycles { Cycle, CycleSet, Span, few, max_cycles }
 
 // Returns the cycles that are in both sets. It jumps over any stretch that one of them lacks, so a
 // busy set costs little beside a quiet one.
@@ -39,55 +39,98 @@ fn overlap(first: CycleSet, second: CycleSet) -> CycleSet {
   common
 }
 
-// Returns the set's cycles that are in the span. A span that covers the set from cycle 0 costs
-// nothing.
-pub fn clipped(set: Frozen<CycleSet>, span: Span) -> Frozen<CycleSet> {
+// A set of cycles, or those of them that a mask has too. With a mask, a busy set can be shared by
+// many parts that each leave out a little of it. `span_count` is an estimate.
+pub type Part {
+  pub readonly set: Frozen<CycleSet>,
+  pub readonly mask: Frozen<CycleSet>?,
+  span_count: Int,
+}
+
+pub spec fn Part.has(self, cycle: Int) -> Bool {
+  @set.value.has(cycle) and (if @mask is some(mask) { mask.value.has(cycle) } else { true })
+}
+
+pub fn Part.of(take set: Frozen<CycleSet>) -> Part {
+  claim every cycle: Int { result.has(cycle) == set.value.has(cycle) }
+
+  Part { span_count: set.value.spans.size, set, mask: none }
+}
+
+// Returns the cycles that are in both sets, in time and memory that go by the mask's spans alone.
+pub fn Part.masked(set: Frozen<CycleSet>, mask: CycleSet) -> Part {
   claim every cycle: Int {
-    result.value.has(cycle) == (set.value.has(cycle) and span.has(cycle))
+    result.has(cycle) == (set.value.has(cycle) and mask.has(cycle))
   }
 
-  if span.start == 0 and set.value.end() <= span.end { return set }
+  span_count = set.value.spans_among(mask)
+  if span_count <= few * mask.spans.size { return Part.of(Frozen.of(overlap(set.value, mask))) }
 
-  var kept = CycleSet()
-  if span.start < span.end { kept.add(span.start, span.end) }
-  Frozen.of(overlap(set.value, kept))
-}
-
-spec fn all_have(sets: [Frozen<CycleSet>], cycle: Int) -> Bool {
-  every set in sets { set.value.has(cycle) }
-}
-
-fn is_quieter(first: Frozen<CycleSet>, second: Frozen<CycleSet>) -> Bool {
-  first.value.spans.size < second.value.spans.size
-}
-
-// Returns the cycles that are in every set. It always combines the two quietest, so that the number
-// of sets doesn't multiply the time that their spans take.
-pub fn intersection(take sets: List<Frozen<CycleSet>>) -> Frozen<CycleSet> {
-  require not sets.is_empty()
-  claim every cycle: Int {
-    result.value.has(cycle) == every set in old sets { set.value.has(cycle) }
-  }
-
-  var pending = Heap.of(sets, is_quieter)
-  loop {
-    invariant every cycle: Int {
-      all_have(pending.items(), cycle) == all_have(old sets, cycle)
+  // Each span that's kept starts in the set, so that a search never has to try more than two.
+  var trimmed = CycleSet()
+  for span in mask.spans {
+    if set.value.first_from(span.start) is some(first) and first < span.end {
+      trimmed.add(first, span.end)
     }
+  }
 
-    first = pending.pop(is_quieter) else panic("there's always a set left")
-    second = pending.pop(is_quieter) else return first
-    pending.push(Frozen.of(overlap(first.value, second.value)), is_quieter)
+  Part { set, mask: Frozen.of(trimmed), span_count }
+}
+
+fn Part.as_set(self) -> Frozen<CycleSet> {
+  claim every cycle: Int { result.value.has(cycle) == @has(cycle) }
+
+  if @mask is some(mask) { Frozen.of(overlap(@set.value, mask.value)) } else { @set }
+}
+
+fn Part.within(self, other: CycleSet) -> Part {
+  claim every cycle: Int { result.has(cycle) == (@has(cycle) and other.has(cycle)) }
+
+  mask = @mask else return Part.of(Frozen.of(overlap(@set.value, other)))
+  Part.masked(@set, overlap(mask.value, other))
+}
+
+// Returns some cycles that the part has, beginning with the earliest that isn't before `from`.
+fn Part.span_from(self, from: Cycle) -> Span? {
+  claim if result is some(span) {
+    from <= span.start < span.end and every cycle in span.start..span.end { @has(cycle) }
+  }
+
+  claim every cycle: Int {
+    if from <= cycle and @has(cycle) { result is some(span) and span.start <= cycle }
+  }
+
+  claim terminates
+
+  var start = from
+  loop {
+    invariant from <= start and every cycle in from..start { not @has(cycle) }
+    decreases max_cycles - start
+
+    span = try @set.value.span_from(start)
+    start = max(start, span.start)
+    mask = @mask else return Span { start, end: span.end }
+    allowed = try mask.value.span_from(start)
+    start = max(start, allowed.start)
+    if start < span.end { return Span { start, end: min(span.end, allowed.end) } }
   }
 }
 
 // The cycles that are in any of the parts. Those are kept apart, so that a busy one can be shared
 // by many unions, and isn't copied into each.
-pub data Union { parts: List<Frozen<CycleSet>> }
+pub data Union { parts: List<Part> }
 
 pub spec fn Union.has(self, cycle: Int) -> Bool {
-  any part in @parts { part.value.has(cycle) }
+  any part in @parts { part.has(cycle) }
 }
+
+pub fn Union.of(take set: CycleSet) -> Union {
+  claim every cycle: Int { result.has(cycle) == (old set).has(cycle) }
+
+  Union { parts: [Part.of(Frozen.of(set))] }
+}
+
+fn Union.span_count(self) -> Int { @parts.sum(part => part.span_count) }
 
 // Returns some cycles that the union has, beginning with the earliest that isn't before `from`.
 pub fn Union.span_from(self, from: Cycle) -> Span? {
@@ -103,13 +146,60 @@ pub fn Union.span_from(self, from: Cycle) -> Span? {
 
   var earliest: Span? = none
   for part in @parts {
-    span = part.value.span_from(from) else continue
-    start = max(span.start, from)
-    if earliest is some(other) and other.start <= start { continue }
-    earliest = Span { start, end: span.end }
+    span = part.span_from(from) else continue
+    if earliest is some(other) and other.start <= span.start { continue }
+    earliest = span
   }
 
   earliest
+}
+
+fn Union.within(self, other: CycleSet) -> Union {
+  claim every cycle: Int { result.has(cycle) == (@has(cycle) and other.has(cycle)) }
+
+  Union { parts: @parts.map(part => part.within(other)) }
+}
+
+// Returns the union's cycles that are in the span. A span that covers it from cycle 0 costs
+// nothing.
+pub fn Union.clipped(take self, span: Span) -> Union {
+  claim every cycle: Int {
+    result.has(cycle) == ((old self).has(cycle) and span.has(cycle))
+  }
+
+  if span.start == 0 and @span_from(span.end) is none { return self }
+
+  var kept = CycleSet()
+  if span.start < span.end { kept.add(span.start, span.end) }
+  @within(kept)
+}
+
+spec fn all_have(unions: [Frozen<Union>], cycle: Int) -> Bool {
+  every union in unions { union.value.has(cycle) }
+}
+
+fn is_quieter(first: Frozen<Union>, second: Frozen<Union>) -> Bool {
+  first.value.span_count() < second.value.span_count()
+}
+
+// Returns the cycles that are in every union. It always combines the two quietest, so that their
+// number doesn't multiply the time that their spans take.
+pub fn intersection(take unions: List<Frozen<Union>>) -> Frozen<Union> {
+  require not unions.is_empty()
+  claim every cycle: Int {
+    result.value.has(cycle) == every union in old unions { union.value.has(cycle) }
+  }
+
+  var pending = Heap.of(unions, is_quieter)
+  loop {
+    invariant every cycle: Int {
+      all_have(pending.items(), cycle) == all_have(old unions, cycle)
+    }
+
+    first = pending.pop(is_quieter) else panic("there's always a union left")
+    second = pending.pop(is_quieter) else return first
+    pending.push(Frozen.of(second.value.within(first.value.merged().value)), is_quieter)
+  }
 }
 
 spec fn covers(spans: [Span], cycle: Int) -> Bool {
@@ -120,15 +210,15 @@ spec fn covers(spans: [Span], cycle: Int) -> Bool {
 pub fn Union.merged(self) -> Frozen<CycleSet> {
   claim every cycle: Int { result.value.has(cycle) == @has(cycle) }
 
-  if @parts is [only] { return only }
+  if @parts is [only] { return only.as_set() }
 
   var spans = List<Span>()
   for at, part in @parts {
     invariant every cycle: Int {
-      covers(spans, cycle) == any done in @parts[..at] { done.value.has(cycle) }
+      covers(spans, cycle) == any done in @parts[..at] { done.has(cycle) }
     }
 
-    spans.extend(part.value.spans)
+    spans.extend(part.as_set().value.spans)
   }
 
   spans.sort_by_int(span => span.start)
@@ -155,7 +245,7 @@ pub fn Union.prepared_for(take self, searches: Int) -> Union {
 
   if @parts.size < 2 { return self }
 
-  quiet = Union { parts: @parts.filter(part => part.value.spans.size <= searches) }
-  busy = @parts.filter(part => part.value.spans.size > searches)
-  Union { parts: busy + [quiet.merged()] }
+  quiet = Union { parts: @parts.filter(part => part.span_count <= searches) }
+  busy = @parts.filter(part => part.span_count > searches)
+  Union { parts: busy + [Part.of(quiet.merged())] }
 }

@@ -1,22 +1,28 @@
 import ./cycles { max_cycles }
 import ./waves { wave, wave_of_bits }
 
+fn union_of(sets: [CycleSet]) -> Union { Union { parts: sets.map(set => Part.of(Frozen.of(set))) } }
+
+fn common_to(sets: [CycleSet]) -> CycleSet {
+  intersection(sets.map(set => Frozen.of(Union.of(set)))).value.merged().value
+}
+
 test "every three sets of five cycles combine as their bits do" {
-  waves = List.filled_by(32, bits => Frozen.of(wave_of_bits(bits)))
+  waves = List.filled_by(32, bits => wave_of_bits(bits))
   for a in 0..32 {
     for b in 0..32 {
       for c in 0..32 {
-        parts: List<Frozen<CycleSet>> = [waves[a], waves[b], waves[c]]
-        expect intersection(parts) == waves[a & b & c]
-        expect Union { parts }.merged() == waves[a | b | c]
-        expect Union { parts }.prepared_for(1).merged() == waves[a | b | c]
+        sets: List<CycleSet> = [waves[a], waves[b], waves[c]]
+        expect common_to(sets) == waves[a & b & c]
+        expect union_of(sets).merged().value == waves[a | b | c]
+        expect union_of(sets).prepared_for(1).merged().value == waves[a | b | c]
       }
     }
   }
 }
 
 test "a union's next span is the earliest of any part's, and doesn't begin too soon" {
-  either = Union { parts: [Frozen.of(wave("....##..#")), Frozen.of(wave(".##...#"))] }
+  either = union_of([wave("....##..#"), wave(".##...#")])
   expect either.span_from(0) == Span { start: 1, end: 3 }
   expect either.span_from(2) == Span { start: 2, end: 3 }
   expect either.span_from(3) == Span { start: 4, end: 6 }
@@ -24,8 +30,8 @@ test "a union's next span is the earliest of any part's, and doesn't begin too s
 }
 
 test "only the parts that are quieter than the searches are merged" {
-  parts = ["#....", "#.#.#", "...#."].map(picture => Frozen.of(wave(picture)))
-  expect Union { parts }.prepared_for(2).parts == [parts[1], Frozen.of(wave("#..#."))]
+  expect union_of([wave("#...."), wave("#.#.#"), wave("...#.")]).prepared_for(2)
+    == union_of([wave("#.#.#"), wave("#..#.")])
 }
 
 test "a union of no parts has no cycles" {
@@ -37,16 +43,15 @@ test "the longest sets are combined at once" {
   var early = CycleSet(), late = CycleSet()
   early.add(0, max_cycles - 1)
   late.add(1, max_cycles)
-  parts: List<Frozen<CycleSet>> = [Frozen.of(late), Frozen.of(early)]
-  expect intersection(parts).value.spans == [Span { start: 1, end: max_cycles - 1 }]
-  expect Union { parts }.merged().value.spans == [Span { start: 0, end: max_cycles }]
+  expect common_to([late, early]).spans == [Span { start: 1, end: max_cycles - 1 }]
+  expect union_of([late, early]).merged().value.spans == [Span { start: 0, end: max_cycles }]
 }
 
 test "every set of six cycles is clipped to every span as its bits are" {
   for bits in 0..64 {
     for start in 0..=7 {
       for end in start..=7 {
-        expect clipped(Frozen.of(wave_of_bits(bits)), Span { start, end }).value
+        expect Union.of(wave_of_bits(bits)).clipped(Span { start, end }).merged().value
           == wave_of_bits(bits & ((1 << end) - (1 << start)))
       }
     }
@@ -57,5 +62,24 @@ test "the longest set is clipped at once" {
   var always = CycleSet()
   always.add(0, max_cycles)
   inner = Span { start: 1, end: max_cycles - 1 }
-  expect clipped(Frozen.of(always), inner).value.spans == [inner]
+  expect Union.of(always).clipped(inner).merged().value.spans == [inner]
+}
+
+// The set is in every third cycle, or in two of every three. Each bit of the mask is 20 cycles.
+test "a busy set with a quiet mask is shared, and has just the cycles that are in both" {
+  busy = wave(each("#..", ".##").repeat(40))
+  for bits in 1..64 {
+    var mask = CycleSet()
+    for span in wave_of_bits(bits).spans { mask.add(span.start * 20, span.end * 20) }
+
+    masked = Union { parts: [Part.masked(Frozen.of(busy), mask)] }
+    both = overlap(busy, mask)
+    expect masked.parts[0].set.value == busy
+    expect masked.merged().value == both
+    for from in 0..=120 {
+      expect masked.span_from(from) == Union.of(both).span_from(from)
+      range = Span { start: from, end: from + 30 }
+      expect masked.clipped(range).merged() == Union.of(both).clipped(range).merged()
+    }
+  }
 }

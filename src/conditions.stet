@@ -1,6 +1,5 @@
 // Says when a condition is true, and finds those cycles in a trace.
-import ./combined { Union }
-import ./cycles { CycleSet }
+import ./combined { Part, Union }
 import ./properties { Alternative, Condition, Term }
 import ./terms { is_true }
 import ./traces { Trace }
@@ -26,8 +25,8 @@ pub spec fn makes_sense(recorded: Trace, condition: Condition) -> Bool {
 // Looks for each term and each alternative once, however many conditions have it.
 pub type Finder {
   pub readonly recorded: read Trace,
-  terms: Map<Term, Frozen<CycleSet>>,
-  alternatives: Map<Alternative, Frozen<CycleSet>>,
+  terms: Map<Term, Frozen<Union>>,
+  alternatives: Map<Alternative, Frozen<Union>>,
 }
   claim every term, cycles in @terms {
     terms.makes_sense(@recorded, term)
@@ -45,7 +44,7 @@ pub fn Finder.new(recorded: Trace) -> Finder {
   Finder { recorded, terms: Map(), alternatives: Map() }
 }
 
-fn Finder.term_cycles(edit self, term: Term) -> Frozen<CycleSet> {
+fn Finder.term_cycles(edit self, term: Term) -> Frozen<Union> {
   claim identical(@recorded, old @recorded)
   claim succeeds == terms.makes_sense(@recorded, term)
   claim if succeeds {
@@ -53,12 +52,12 @@ fn Finder.term_cycles(edit self, term: Term) -> Frozen<CycleSet> {
   }
 
   if @terms.get(term) is some(known) { return known }
-  cycles = Frozen.of(terms.cycles_where(@recorded, term))
+  cycles = Frozen.of(Union.of(terms.cycles_where(@recorded, term)))
   @terms[term] = cycles
   cycles
 }
 
-fn Finder.alternative_cycles(edit self, alternative: Alternative) -> Frozen<CycleSet> {
+fn Finder.alternative_cycles(edit self, alternative: Alternative) -> Frozen<Union> {
   claim identical(@recorded, old @recorded)
   claim succeeds == all_make_sense(@recorded, alternative)
   claim if succeeds {
@@ -88,5 +87,10 @@ pub fn Finder.cycles(edit self, condition: Condition) -> Union {
     every cycle: Int { result.has(cycle) == holds(@recorded, condition, cycle) }
   }
 
-  Union { parts: condition.alternatives.map(alternative => @alternative_cycles(alternative)) }
+  var parts = List<Part>()
+  for alternative in condition.alternatives {
+    parts.extend(@alternative_cycles(alternative).value.parts)
+  }
+
+  Union { parts }
 }

@@ -89,6 +89,20 @@ pub fn CycleSet.first_from(self, from: Int) -> Cycle? {
   max(span.start, from)
 }
 
+// Up to this many spans for each of another set's are too few to be worth sparing.
+pub const few = 4
+
+// Estimates how many of the set's spans meet the other set. It's never too low, and is too high by
+// only a few for each of the other's spans. It takes time by the quieter of the two.
+pub fn CycleSet.spans_among(self, other: CycleSet) -> Int {
+  if @spans.size <= few * other.spans.size { return @spans.size }
+
+  other.spans.sum(span => {
+    length = span.end - span.start
+    if length <= few { length } else { @position_from(span.end) - @position_from(span.start) + 1 }
+  })
+}
+
 // The number of the set's cycles that are before `limit`, counted one cycle at a time.
 pub spec fn CycleSet.count_before(self, limit: Int) -> Int {
   range_list(0, limit).count(cycle => @has(cycle))

@@ -35,7 +35,10 @@ fn occurs(events: CycleSet, cycle: Int) -> Bool {
 fn occurs_in_any(events: Union, cycle: Int) -> Bool {
   claim result == events.has(cycle)
 
-  events.parts.any(part => occurs(part.value, cycle))
+  events.parts.any(part => {
+    occurs(part.set.value, cycle)
+      and (if part.mask is some(mask) { occurs(mask.value, cycle) } else { true })
+  })
 }
 
 pub fn fate_of(window: Window, t: Cycle) -> Fate {

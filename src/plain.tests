@@ -1,9 +1,9 @@
-import ./waves { alone, wave }
+import ./waves { wave }
 
 fn failed_triggers(triggers: CycleSet, responses: CycleSet, bound: Cycle) -> CycleSet {
   unanswered(triggers, Window {
-    responses: alone(responses),
-    cancels: alone(CycleSet()),
+    responses: Union.of(responses),
+    cancels: Union.of(CycleSet()),
     bound,
   }).failed
 }
@@ -32,7 +32,10 @@ test "a trigger that's still waiting when the trace ends has had no response" {
 
 // The fate of a trigger at cycle 1, with a bound of 2.
 fn fate(responses: Text, cancels: Text) -> Fate {
-  fate_of(Window { responses: alone(wave(responses)), cancels: alone(wave(cancels)), bound: 2 }, 1)
+  fate_of(
+    Window { responses: Union.of(wave(responses)), cancels: Union.of(wave(cancels)), bound: 2 },
+    1,
+  )
 }
 
 test "whichever comes first decides, and a tie cancels" {

@@ -153,7 +153,7 @@ pub fn judge(edit finder: Finder, property: Property, range: Span) -> Verdict {
     }
   }
 
-  triggers = combined.clipped(finder.cycles(property.trigger).merged(), range)
+  triggers = finder.cycles(property.trigger).clipped(range).merged()
   trigger_count = triggers.value.count()
   responses = finder.cycles(property.response)
   window = Window {

@@ -1,5 +1,4 @@
 // Helpers for tests that draw a signal as text, with a `#` for each cycle in which it's true.
-import ./combined { Union }
 import ./cycles { CycleSet }
 
 pub fn wave(picture: Text) -> CycleSet {
@@ -15,5 +14,3 @@ pub fn wave(picture: Text) -> CycleSet {
 pub fn wave_of_bits(bits: Int) -> CycleSet {
   wave(List.filled_by(6, cycle => if ((bits >> cycle) & 1) == 1 { "#" } else { "." }).join(""))
 }
-
-pub fn alone(set: CycleSet) -> Union { Union { parts: [Frozen.of(set)] } }
