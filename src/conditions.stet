@@ -52,7 +52,15 @@ fn Finder.term_cycles(edit self, term: Term) -> Frozen<Union> {
   }
 
   if @terms.get(term) is some(known) { return known }
-  cycles = Frozen.of(Union.of(terms.cycles_where(@recorded, term)))
+  cycles = Frozen.of(
+    if terms.base_of(term) is some(base) {
+      shared = @term_cycles(base).value.merged()
+      terms.cycles_among(@recorded, term, shared)
+    } else {
+      Union.of(terms.cycles_where(@recorded, term))
+    }
+  )
+
   @terms[term] = cycles
   cycles
 }

@@ -1,5 +1,6 @@
 // Says when a term is true, and finds those cycles in a trace.
-import ./cycles { CycleSet }
+import ./combined { Part, Union }
+import ./cycles { CycleSet, few }
 import ./properties { Term, Test }
 import ./signals { Signal }
 import ./syntax { Mistake }
@@ -24,6 +25,14 @@ pub spec fn is_true(recorded: Trace, term: Term, cycle: Int) -> Bool {
     some(:rose) => now and not earlier
     some(:fell) => earlier and not now and recorded.is_known(term.test.signal, cycle)
   }
+}
+
+// A value that's all x and z, however wide, never makes `!=` or `fell` true.
+pub proof fn unknown_is_never_true(recorded: Trace, term: Term, value: Text, cycle: Int) {
+  require term.test.comparison is :unequal or term.edge == :fell
+  require recorded.has_value(term.test.signal, value, cycle)
+  require every c in value.bytes { c is 'x' | 'X' | 'z' | 'Z' }
+  claim not is_true(recorded, term, cycle)
 }
 
 spec fn is_always_bit(recorded: Trace, name: Str) -> Bool {
@@ -75,15 +84,6 @@ pub fn cycles_where(recorded: Trace, term: Term) -> CycleSet {
     every cycle: Int { result.has(cycle) == is_true(recorded, term, cycle) }
   }
 
-  // A value that's all x and z, however wide, never makes `!=` or `fell` true.
-  claim if succeeds and (term.test.comparison is :unequal or term.edge == :fell) {
-    every value: Text, cycle: Int {
-      if result.has(cycle) and recorded.has_value(term.test.signal, value, cycle) {
-        any c in value.bytes { c is not 'x' | 'X' | 'z' | 'Z' }
-      }
-    }
-  }
-
   name = term.test.signal
   signal = recorded.signal(name)
 
@@ -106,4 +106,32 @@ pub fn cycles_where(recorded: Trace, term: Term) -> CycleSet {
     some(:rose) => rises(passing)
     some(:fell) => falls(passing, signal)
   }
+}
+
+// Every `s!=VALUE` is true in nearly the same cycles as `s!=x`, and likewise inside `rose`. Returns
+// that term, whose cycles they can all share. Any other term is true in cycles of its own.
+pub fn base_of(term: Term) -> Term? {
+  if term.test.comparison is not :unequal or term.test.value == "x" or term.edge == :fell {
+    return none
+  }
+
+  Term { edge: term.edge, test: Test { ..term.test, value: "x" } }
+}
+
+// Returns the term's cycles, given those of its base, in memory that goes by the runs of its value.
+pub fn cycles_among(recorded: Trace, term: Term, base: Frozen<CycleSet>) -> Union {
+  proved require base_of(term) is some(shared)
+    and every cycle: Int { base.value.has(cycle) == is_true(recorded, shared, cycle) }
+
+  claim succeeds == makes_sense(recorded, term)
+  claim if succeeds {
+    every cycle: Int { result.has(cycle) == is_true(recorded, term, cycle) }
+  }
+
+  away = recorded.signal(term.test.signal).cycles_away_from(term.test.value)
+  shared = Part.masked(base, away)
+  if term.edge is none { return Union { parts: [shared] } }
+
+  // The test rises where the signal becomes known, and also where it leaves the value.
+  Union { parts: [shared, Part.of(Frozen.of(rises(away)))] }.prepared_for(few * away.spans.size)
 }

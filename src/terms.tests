@@ -1,9 +1,13 @@
+import ./conditions { Finder }
 import ./cycles { Span, max_cycles }
 import ./waves { wave }
 
 // Returns the cycles in which the term is true, if the signal `s` has these runs.
 fn found(term: Str, runs: Str) -> CycleSet {
-  cycles_where(traces.parse("s {runs}"), properties.parse_term(term))
+  recorded = traces.parse("s {runs}")
+  var finder = Finder(recorded)
+  finder.cycles(properties.Condition { alternatives: [[properties.parse_term(term)]] })
+    .merged().value
 }
 
 test "rose is true where a test becomes true, even at cycle 0 or from an unknown" {
@@ -42,4 +46,19 @@ test "an edge can be in the longest trace's last cycle" {
 
 test "an edge of a missing signal, or of a bus as a bit, is refused" {
   expect found(each("rose(t)", "fell(t!=1)", "rose(s)", "fell(!s)"), "0 1 2") fails Mistake { .. }
+}
+
+table Phrase | runs: Str {
+  alone      | "A"
+  other      | "B*2"
+  unknown    | "xz"
+  transfers  | "B x C*2 Z B xx*2 C B x B x C z B x B x C x B x"
+}
+
+type Phrases = List<Phrase> where 1 <= it.size <= 12
+
+test "a term that shares its base's cycles has the same ones as it has alone" (phrases: Phrases) {
+  runs = phrases.map(phrase => phrase.runs).join(" ")
+  term = each("s!=A", "s!=B", "s!=xz", "rose(s!=A)", "rose(s!=B)", "rose(s!=xz)")
+  expect found(term, runs) == cycles_where(traces.parse("s {runs}"), properties.parse_term(term))
 }
