@@ -1048,3 +1048,28 @@ test "a bus that's unknown between transfers only moves on to a known value" wit
     }
   })
 }
+
+test "a response with || is judged whether its alternatives are steady or busy" with scenarios {
+  with_tool(() => {
+    write_file(
+      "t",
+      "req0 1*6 0*8\nreq1 1*9 0*5\nerr0 0*14\nerr1 0*6 1 0*7\ngnt 1*6 0 1 0 1 0 1 0 1\n",
+    )
+    wanted = ["'req0 -> gnt || err0 within 0'", "'req1 -> gnt || err1 within 0'"]
+
+    expect run_command("-C 0 t {wanted.join(" ")}") == CommandResult {
+      exit_code: 1,
+      stdout: """
+        Checked 14 cycles.
+        PASS  req0 -> gnt || err0 within 0  (6 triggers)
+        FAIL  req1 -> gnt || err1 within 0  (1 of 9 triggers failed)
+
+        Trigger at cycle 8 failed at cycle 8: req1 -> gnt || err1 within 0
+          The next response is at cycle 9, 1 cycle after the deadline.
+          cycle  req1  gnt  err1
+              8  1     0    0     <- trigger and deadline
+
+        """,
+    }
+  })
+}

@@ -52,6 +52,14 @@ for_channels 10000 'state=A -> !req@ within 0' > ranged
 for_channels 10000 'PASS  state=A -> !req@ within 0  (5 triggers)' |
   expect_report 0 quiet -f ranged --from 2000000 --to 2000009
 
+# The grant is steady while ten thousand requests are held, and is only busy afterwards.
+for_channels 10000 'req@ 1*3000000 0*4000000\nerr@ 0*7000000' > phases
+echo 'gnt 1*3000000' >> phases
+for_channels 2000000 'gnt 0 1' >> phases
+for_channels 10000 'req@ -> gnt || err@ within 8' > either
+for_channels 10000 'PASS  req@ -> gnt || err@ within 8  (3,000,000 triggers)' |
+  expect_report 0 phases -f either
+
 # One property with a term for each of a thousand channels, which take turns a thousand times.
 awk 'BEGIN {
   for (turn = 0; turn < 1000; turn++) {
