@@ -1,0 +1,68 @@
+#!/usr/bin/env python3
+# Checks that properties whose own signals are quiet don't multiply the time that the built program,
+# $PROGRAM, takes for the busy signals that they share. It starts in an empty folder.
+import os
+import resource
+import subprocess
+import sys
+from pathlib import Path
+
+CHANNELS = 2000
+PHASE = 300_000  # The trace has three phases, and the shared signals are busy in the second.
+
+# When a channel's request is held, and the options.
+TRIGGERS = {
+    "before": (f"1*{PHASE - 9} 0*{2 * PHASE + 9}", []),
+    "around": (f"1*{PHASE - 9} 0*{PHASE + 9} 1*{PHASE}", []),
+    "in a later range": (f"1*{3 * PHASE}", ["--from", str(2 * PHASE)]),
+}
+
+# What follows each trigger. @ is the channel's number, and every one of these holds.
+PROMISES = [
+    "gnt within 8",
+    "gnt || err@ within 8",
+    "err@ || !rst || gnt within 1@",
+    "bus!=IDLE || err@ within 8",
+    "ack@ within 8 unless rst",
+    "gnt within 8 unless rst || err@",
+]
+
+
+def write_trace(request):
+    with open("trace", "w") as trace:
+        for name, steady, busy in [
+            ("gnt", "1", "0 1 0 1 0 1"),
+            ("rst", "0", "0*2 1 0*2 1"),
+            ("bus", "A", "A x B x A x"),
+        ]:
+            trace.write(f"{name} {steady}*{PHASE} {f'{busy} ' * (PHASE // 6)} {steady}*{PHASE}\n")
+        for i in range(CHANNELS):
+            trace.write(f"req{i} {request}\nack{i} 1*{3 * PHASE}\n")
+            trace.write(f"err{i} 0*{PHASE + i} 1 0*{2 * PHASE - i - 1}\n")
+
+
+# Returns the processor time, since other work on the machine changes that least.
+def seconds(promise, channels, options):
+    Path("properties").write_text(
+        "\n".join(f"req@ -> {promise}".replace("@", str(i)) for i in range(channels))
+    )
+    child = subprocess.Popen(
+        [os.environ["PROGRAM"], "trace", "-f", "properties", *options],
+        stdin=subprocess.DEVNULL,
+        stdout=subprocess.DEVNULL,
+        preexec_fn=lambda: resource.setrlimit(resource.RLIMIT_CPU, (5, 5)),
+    )
+    _, status, usage = os.wait4(child.pid, 0)
+    assert status == 0 or os.WIFSIGNALED(status), (promise, status)
+    return usage.ru_utime + usage.ru_stime
+
+
+too_slow = []
+for when, (request, options) in TRIGGERS.items():
+    write_trace(request)
+    for promise in PROMISES:
+        few, many = seconds(promise, 4, options), seconds(promise, CHANNELS, options)
+        if many > 10 * few + 0.3:
+            too_slow.append(f"{promise}, held {when}: {many:.2f} s, and {few:.2f} s for 4 channels")
+
+sys.exit("\n".join(too_slow) or 0)
