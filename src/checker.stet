@@ -42,6 +42,13 @@ fn stretch_from(triggers: CycleSet, window: Window, start: Cycle) -> Stretch {
   }
 }
 
+// Estimates how many stretches the triggers fall into. Only a change that comes while a trigger is
+// held can start another.
+pub fn steps(triggers: CycleSet, window: Window) -> Int {
+  changes = window.responses.spans_among(triggers) + window.cancels.spans_among(triggers)
+  min(triggers.spans.size + changes, triggers.count())
+}
+
 // Returns the cycles of the triggers that are cancelled, and of those that fail.
 pub fn unanswered(triggers: CycleSet, window: Window) -> Unanswered {
   claim same as plain.unanswered

@@ -132,6 +132,11 @@ pub fn Union.of(take set: CycleSet) -> Union {
 
 fn Union.span_count(self) -> Int { @parts.sum(part => part.span_count) }
 
+// Estimates how many of the parts' spans meet the set.
+pub fn Union.spans_among(self, other: CycleSet) -> Int {
+  @parts.sum(part => min(part.span_count, part.set.value.spans_among(other)))
+}
+
 // Returns some cycles that the union has, beginning with the earliest that isn't before `from`.
 pub fn Union.span_from(self, from: Cycle) -> Span? {
   claim if result is some(span) {

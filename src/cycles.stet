@@ -92,14 +92,14 @@ pub fn CycleSet.first_from(self, from: Int) -> Cycle? {
 // Up to this many spans for each of another set's are too few to be worth sparing.
 pub const few = 4
 
-// Estimates how many of the set's spans meet the other set. It's never too low, and is too high by
-// only a few for each of the other's spans. It takes time by the quieter of the two.
+// Estimates how many of the set's spans meet the other set, to within a few for each of the other's
+// spans. It takes time by the quieter of the two.
 pub fn CycleSet.spans_among(self, other: CycleSet) -> Int {
   if @spans.size <= few * other.spans.size { return @spans.size }
 
   other.spans.sum(span => {
     length = span.end - span.start
-    if length <= few { length } else { @position_from(span.end) - @position_from(span.start) + 1 }
+    if length <= few { length - 1 } else { @position_from(span.end) - @position_from(span.start) }
   })
 }
 

@@ -24,3 +24,9 @@ test "a set can be empty, or hold every cycle" {
   expect CycleSet().first_from(0) is none
   expect set_of([(0, max_cycles)]).count() == max_cycles
 }
+
+test "only the spans that are near another set's are counted among them" {
+  busy = set_of(List.filled_by(1000, i => (Cycle(2 * i + 1000), Cycle(2 * i + 1001))))
+  expect busy.spans_among(set_of([(0, 1000), (3000, max_cycles)])) == 0
+  expect busy.spans_among(set_of([(1200, 1400)])) == 100
+}

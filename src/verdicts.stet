@@ -154,11 +154,12 @@ pub fn judge(edit finder: Finder, property: Property, range: Span) -> Verdict {
   }
 
   triggers = finder.cycles(property.trigger).clipped(range).merged()
-  trigger_count = triggers.value.count()
   responses = finder.cycles(property.response)
+  found = Window { responses, cancels: finder.cycles(property.unless), bound: property.bound }
+  searches = checker.steps(triggers.value, found)
   window = Window {
-    responses: responses.prepared_for(trigger_count),
-    cancels: finder.cycles(property.unless).prepared_for(trigger_count),
+    responses: found.responses.prepared_for(searches),
+    cancels: found.cancels.prepared_for(searches),
     bound: property.bound,
   }
 
@@ -187,7 +188,7 @@ pub fn judge(edit finder: Finder, property: Property, range: Span) -> Verdict {
   Verdict {
     property,
     range,
-    trigger_count,
+    trigger_count: triggers.value.count(),
     cancelled_count: unanswered.cancelled.count(),
     responses,
     failed: take unanswered.failed,
