@@ -1073,3 +1073,46 @@ test "a response with || is judged whether its alternatives are steady or busy" 
     }
   })
 }
+
+test "held requests are judged against a busy grant and a busy reset" with scenarios {
+  with_tool(() => {
+    write_file(
+      "t",
+      "req0 1*16\nreq1 0*3 1*9 0*4\ngnt 0 1 0 1 0*4 1 0 1 0 1 0 1 1\nrst 0 0 1 0 0 1 0*4 1 0*5\n",
+    )
+    wanted = [
+      "'req0 -> gnt within 3'",
+      "'req1 -> gnt within 3'",
+      "'req0 -> gnt within 4'",
+      "'req0 -> gnt within 3 unless rst'",
+      "'req1 -> gnt within 3 unless rst'",
+    ]
+
+    expect run_command("-C 0 t {wanted.join(" ")}") == CommandResult {
+      exit_code: 1,
+      stdout: """
+        Checked 16 cycles.
+        FAIL  req0 -> gnt within 3  (1 of 16 triggers failed)
+        FAIL  req1 -> gnt within 3  (1 of 9 triggers failed)
+        PASS  req0 -> gnt within 4  (16 triggers)
+        PASS  req0 -> gnt within 3 unless rst  (16 triggers, 5 cancelled)
+        PASS  req1 -> gnt within 3 unless rst  (9 triggers, 4 cancelled)
+
+        Trigger at cycle 4 failed at cycle 7: req0 -> gnt within 3
+          The next response is at cycle 8, 1 cycle after the deadline.
+          cycle  req0  gnt
+              4  1     0    <- trigger
+            ...
+              7  1     0    <- deadline
+
+        Trigger at cycle 4 failed at cycle 7: req1 -> gnt within 3
+          The next response is at cycle 8, 1 cycle after the deadline.
+          cycle  req1  gnt
+              4  1     0    <- trigger
+            ...
+              7  1     0    <- deadline
+
+        """,
+    }
+  })
+}

@@ -52,6 +52,20 @@ for_channels 10000 'state=A -> !req@ within 0' > ranged
 for_channels 10000 'PASS  state=A -> !req@ within 0  (5 triggers)' |
   expect_report 0 quiet -f ranged --from 2000000 --to 2000009
 
+# A thousand requests are held while their grant is busy, and then while their reset is.
+for_channels 1000 'req@ 1*4000000' | tee busy_grant > busy_reset
+for_channels 2000000 'gnt 0 1' >> busy_grant
+for_channels 1000 'req@ -> gnt within 8' > held
+for_channels 1000 'PASS  req@ -> gnt within 8  (4,000,000 triggers)' |
+  expect_report 0 busy_grant -f held
+
+echo 'gnt 1*4000000' >> busy_reset
+for_channels 2000000 'rst 0 1' >> busy_reset
+property='req@ -> gnt within 8 unless rst'
+for_channels 1000 "$property" > held
+for_channels 1000 "PASS  $property  (4,000,000 triggers, 2,000,000 cancelled)" |
+  expect_report 0 busy_reset -f held
+
 # The grant is steady while ten thousand requests are held, and is only busy afterwards.
 for_channels 10000 'req@ 1*3000000 0*4000000\nerr@ 0*7000000' > phases
 echo 'gnt 1*3000000' >> phases
