@@ -1,6 +1,7 @@
 #!/usr/bin/env python3
 # Checks that properties whose own signals are quiet don't multiply the time that the built program,
 # $PROGRAM, takes for the busy signals that they share. It starts in an empty folder.
+import math
 import os
 import resource
 import subprocess
@@ -15,6 +16,8 @@ TRIGGERS = {
     "before": (f"1*{PHASE - 9} 0*{2 * PHASE + 9}", []),
     "around": (f"1*{PHASE - 9} 0*{PHASE + 9} 1*{PHASE}", []),
     "in a later range": (f"1*{3 * PHASE}", ["--from", str(2 * PHASE)]),
+    "throughout": (f"1*{3 * PHASE}", []),
+    "at times of its own": ("0*{late} 1*100000 0*7 1*150000 0*{rest}", []),
 }
 
 # What follows each trigger. @ is the channel's number, and every one of these holds.
@@ -25,6 +28,10 @@ PROMISES = [
     "bus!=IDLE || err@ within 8",
     "ack@ within 8 unless rst",
     "gnt within 8 unless rst || err@",
+    "gnt within 1@ unless rst",
+    "gnt within 8 unless err@",
+    "gnt || ack@ within 0",
+    "gnt || !gnt within 0 unless rare",
 ]
 
 
@@ -36,12 +43,15 @@ def write_trace(request):
             ("bus", "A", "A x B x A x"),
         ]:
             trace.write(f"{name} {steady}*{PHASE} {f'{busy} ' * (PHASE // 6)} {steady}*{PHASE}\n")
+        trace.write(f"rare {'0*999 1 ' * (3 * PHASE // 1000)}\n")
         for i in range(CHANNELS):
-            trace.write(f"req{i} {request}\nack{i} 1*{3 * PHASE}\n")
+            runs = request.format(late=PHASE + i, rest=2 * PHASE - i - 250_007)
+            trace.write(f"req{i} {runs}\nack{i} 1*{3 * PHASE}\n")
             trace.write(f"err{i} 0*{PHASE + i} 1 0*{2 * PHASE - i - 1}\n")
 
 
-# Returns the processor time, since other work on the machine changes that least.
+# Returns the processor time, since other work on the machine changes that least. It's infinite if
+# the program had to be stopped.
 def seconds(promise, channels, options):
     Path("properties").write_text(
         "\n".join(f"req@ -> {promise}".replace("@", str(i)) for i in range(channels))
@@ -50,10 +60,12 @@ def seconds(promise, channels, options):
         [os.environ["PROGRAM"], "trace", "-f", "properties", *options],
         stdin=subprocess.DEVNULL,
         stdout=subprocess.DEVNULL,
-        preexec_fn=lambda: resource.setrlimit(resource.RLIMIT_CPU, (5, 5)),
+        preexec_fn=lambda: resource.setrlimit(resource.RLIMIT_CPU, (3, 3)),
     )
     _, status, usage = os.wait4(child.pid, 0)
-    assert status == 0 or os.WIFSIGNALED(status), (promise, status)
+    if os.WIFSIGNALED(status):
+        return math.inf
+    assert status == 0, (promise, status)
     return usage.ru_utime + usage.ru_stime
 
 
@@ -62,7 +74,7 @@ for when, (request, options) in TRIGGERS.items():
     write_trace(request)
     for promise in PROMISES:
         few, many = seconds(promise, 4, options), seconds(promise, CHANNELS, options)
-        if many > 10 * few + 0.3:
+        if not many < 10 * few + 0.3:
             too_slow.append(f"{promise}, held {when}: {many:.2f} s, and {few:.2f} s for 4 channels")
 
 sys.exit("\n".join(too_slow) or 0)
