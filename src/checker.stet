@@ -1,10 +1,16 @@
 // The checker that the command runs. Its work depends on how often the signals change, and not on
 // the number of cycles or on the bound.
 import ./cycles { Cycle, CycleSet, Span, with_span }
-import ./plain { Fate, Unanswered, Window }
+import ./plain { Fate, Unanswered, Window, cancelled_before }
 
-// The cycles from some start up to `end`, which all have triggers with this fate, or have none.
-data Stretch { end: Cycle, fate: Fate? }
+// The triggers from some start up to `end`, of which either all fail or none does.
+data Stretch { end: Cycle, is_failed: Bool = false, cancelled_count: Int = 0 }
+
+// It's what the rules give, if there's a trigger in each of its cycles.
+spec fn Stretch.is_right(self, window: Window, start: Int) -> Bool {
+  (every t in start..@end { window.gives(:failed, t) == @is_failed })
+    and @cancelled_count == range_list(start, @end).count(t => window.gives(:cancelled, t))
+}
 
 // Returns the first cycles from `start` on that would settle a trigger, and how.
 fn next_settling(window: Window, start: Cycle) -> (Span, Fate)? {
@@ -17,29 +23,22 @@ fn next_settling(window: Window, start: Cycle) -> (Span, Fate)? {
   }
 }
 
-// Returns the verdict at cycle `start`, and how far it's sure to stay the same.
-fn stretch_from(triggers: CycleSet, window: Window, start: Cycle) -> Stretch {
-  require start < triggers.end()
-  claim start < result.end <= triggers.end()
-  claim every t in start..result.end {
-    every fate: Fate {
-      (triggers.has(t) and window.gives(fate, t)) == (result.fate == fate)
-    }
-  }
-
-  firing = triggers.span_from(start) else panic("there's a trigger before the set's end")
-  if start < firing.start { return Stretch { end: firing.start, fate: none } }
+// Returns the verdict at cycle `start`, and how far toward `limit` it's sure to stay the same.
+fn stretch_from(window: Window, start: Cycle, limit: Cycle) -> Stretch {
+  require start < limit
+  claim start < result.end <= limit and result.is_right(window, start)
 
   (settling, fate) = next_settling(window, start)
-    else return Stretch { end: firing.end, fate: :failed }
+    else return Stretch { end: limit, is_failed: true }
 
   // Those cycles settle the triggers from `bound` cycles before they start until they end.
   first_settled = settling.start - window.bound
   if start < first_settled {
-    Stretch { end: min(firing.end, first_settled), fate: :failed }
-  } else {
-    Stretch { end: min(firing.end, settling.end), fate }
+    return Stretch { end: min(limit, first_settled), is_failed: true }
   }
+
+  end = min(limit, settling.end)
+  Stretch { end, cancelled_count: if fate is :cancelled { end - start } else { 0 } }
 }
 
 // Estimates how many stretches the triggers fall into. Only a change that comes while a trigger is
@@ -49,43 +48,35 @@ pub fn steps(triggers: CycleSet, window: Window) -> Int {
   min(triggers.spans.size + changes, triggers.count())
 }
 
-// Returns the cycles of the triggers that are cancelled, and of those that fail.
+// Counts the triggers that are cancelled, and finds those that fail.
 pub fn unanswered(triggers: CycleSet, window: Window) -> Unanswered {
   claim same as plain.unanswered
+  claim result.cancelled_count == cancelled_before(triggers, window, triggers.end())
   claim every t: Int {
-    result.cancelled.has(t) == (triggers.has(t) and window.gives(:cancelled, t))
-      and result.failed.has(t) == (triggers.has(t) and window.gives(:failed, t))
+    result.failed.has(t) == (triggers.has(t) and window.gives(:failed, t))
   }
 
-  var cancelled = CycleSet(), failed = CycleSet(), t: Cycle = 0
-  while t < triggers.end() {
-    invariant t <= triggers.end() and cancelled.end() <= t and failed.end() <= t
-    invariant cancelled == plain.unanswered.after(t).cancelled
+  var cancelled_count = 0, failed = CycleSet(), t: Cycle = 0, at = 0
+  while triggers.spans.get(at) is some(firing) {
+    invariant 0 <= at and t <= triggers.end() and failed.end() <= t
+    invariant every position, span in triggers.spans { (position < at) == (span.end <= t) }
+    invariant cancelled_count == cancelled_before(triggers, window, t)
     invariant failed == plain.unanswered.after(t).failed
 
-    stretch = stretch_from(triggers, window, t)
+    start = max(t, firing.start)
+    stretch = stretch_from(window, start, firing.end)
 
-    // The plain checker adds a cancelled or failed stretch one cycle at a time, and passes over any
-    // other.
+    // The plain checker adds a failed stretch one cycle at a time, and passes over any other.
     prove every i in t..stretch.end + 1 {
-      plain.unanswered.after(i).cancelled.spans
-          == (if stretch.fate == :cancelled {
-            with_span(cancelled.spans, t, i)
-          } else {
-            cancelled.spans
-          })
-        and plain.unanswered.after(i).failed.spans
-          == (if stretch.fate == :failed { with_span(failed.spans, t, i) } else { failed.spans })
+      plain.unanswered.after(i).failed.spans
+        == if stretch.is_failed { with_span(failed.spans, start, i) } else { failed.spans }
     }
 
-    match stretch.fate {
-      none | some(:answered) => {}
-      some(:cancelled) => cancelled.add(t, stretch.end)
-      some(:failed) => failed.add(t, stretch.end)
-    }
-
+    if stretch.is_failed { failed.add(start, stretch.end) }
+    cancelled_count += stretch.cancelled_count
     t = stretch.end
+    if t == firing.end { at += 1 }
   }
 
-  Unanswered { cancelled, failed }
+  Unanswered { cancelled_count, failed }
 }

@@ -41,6 +41,7 @@ test "the longest trace is judged at once, whatever the bound" {
   expect judged(always, last, empty, 8).failed.spans == [Span { start: 0, end: max_cycles - 9 }]
   expect judged(always, last, empty, max_cycles).failed.count() == 0
   expect judged(always, empty, empty, max_cycles).failed == always
-  expect judged(always, empty, last, 8).cancelled.count() == 9
-  expect judged(always, last, last, max_cycles) == Unanswered { cancelled: always, failed: empty }
+  expect judged(always, empty, last, 8).cancelled_count == 9
+  expect judged(always, last, last, max_cycles)
+    == Unanswered { cancelled_count: max_cycles, failed: empty }
 }

@@ -8,8 +8,8 @@ pub data Window { responses: Union, cancels: Union, bound: Cycle }
 
 pub type Fate = answered | cancelled | failed
 
-// The cycles of the triggers that weren't answered.
-pub data Unanswered { cancelled: CycleSet, failed: CycleSet }
+// The triggers that weren't answered.
+pub data Unanswered { cancelled_count: Int, failed: CycleSet }
 
 // Whichever comes first decides, and a tie cancels.
 pub spec fn Window.gives(self, fate: Fate, t: Int) -> Bool {
@@ -24,6 +24,11 @@ pub spec fn Window.gives(self, fate: Fate, t: Int) -> Bool {
       not @responses.has(cycle) and not @cancels.has(cycle)
     }
   }
+}
+
+// The number of triggers before cycle `end` that are cancelled.
+pub spec fn cancelled_before(triggers: CycleSet, window: Window, end: Int) -> Int {
+  range_list(0, end).count(t => triggers.has(t) and window.gives(:cancelled, t))
 }
 
 fn occurs(events: CycleSet, cycle: Int) -> Bool {
@@ -54,31 +59,31 @@ pub fn fate_of(window: Window, t: Cycle) -> Fate {
 }
 
 pub fn unanswered(triggers: CycleSet, window: Window) -> Unanswered {
+  claim result.cancelled_count == cancelled_before(triggers, window, triggers.end())
   claim every t: Int {
-    result.cancelled.has(t) == (triggers.has(t) and window.gives(:cancelled, t))
-      and result.failed.has(t) == (triggers.has(t) and window.gives(:failed, t))
+    result.failed.has(t) == (triggers.has(t) and window.gives(:failed, t))
   }
 
   claim never panics
   claim terminates
 
-  var cancelled = CycleSet(), failed = CycleSet()
+  var cancelled_count = 0, failed = CycleSet()
   for t in 0..triggers.end() {
     // Every cycle before t has been judged by the rules, and no other.
-    invariant cancelled.end() <= t and failed.end() <= t
+    invariant cancelled_count == cancelled_before(triggers, window, t)
+    invariant failed.end() <= t
     invariant every earlier: Int {
-      is_judged = earlier < t and triggers.has(earlier)
-      cancelled.has(earlier) == (is_judged and window.gives(:cancelled, earlier))
-        and failed.has(earlier) == (is_judged and window.gives(:failed, earlier))
+      failed.has(earlier)
+        == (earlier < t and triggers.has(earlier) and window.gives(:failed, earlier))
     }
 
     if not occurs(triggers, t) { continue }
     match fate_of(window, t) {
       :answered => {}
-      :cancelled => cancelled.add(t, t + 1)
+      :cancelled => cancelled_count += 1
       :failed => failed.add(t, t + 1)
     }
   }
 
-  Unanswered { cancelled, failed }
+  Unanswered { cancelled_count, failed }
 }

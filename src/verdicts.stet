@@ -178,18 +178,18 @@ pub fn judge(edit finder: Finder, property: Property, range: Span) -> Verdict {
   }
 
   prove every t: Int {
-    unanswered.cancelled.has(t) == (range.has(t) and is_cancelled_at(finder.recorded, property, t))
+    (triggers.value.has(t) and window.gives(:cancelled, t))
+      == (range.has(t) and is_cancelled_at(finder.recorded, property, t))
   }
 
   // Every trigger is inside the trace, so counting up to its end counts them all.
   prove triggers.value.end() <= finder.recorded.cycle_count
-  prove unanswered.cancelled.end() <= finder.recorded.cycle_count
 
   Verdict {
     property,
     range,
     trigger_count: triggers.value.count(),
-    cancelled_count: unanswered.cancelled.count(),
+    cancelled_count: unanswered.cancelled_count,
     responses,
     failed: take unanswered.failed,
   }
