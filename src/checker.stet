@@ -1,7 +1,8 @@
 // The checker that the command runs. Its work depends on how often the signals change, and not on
 // the number of cycles or on the bound.
-import ./cycles { Cycle, CycleSet, Span, with_span }
-import ./plain { Fate, Unanswered, Window, cancelled_before }
+import ./cycles { Cycle, CycleSet, with_span }
+import ./plain { Unanswered, Window, cancelled_before }
+import ./settling
 
 // The triggers from some start up to `end`, of which either all fail or none does.
 data Stretch { end: Cycle, is_failed: Bool = false, cancelled_count: Int = 0 }
@@ -12,40 +13,21 @@ spec fn Stretch.is_right(self, window: Window, start: Int) -> Bool {
     and @cancelled_count == range_list(start, @end).count(t => window.gives(:cancelled, t))
 }
 
-// Returns the first cycles from `start` on that would settle a trigger, and how.
-fn next_settling(window: Window, start: Cycle) -> (Span, Fate)? {
-  match (window.responses.span_from(start), window.cancels.span_from(start)) {
-    (none, none) => none
-    (some(response), none) => (response, :answered)
-    (some(response), some(cancel)) if response.start < cancel.start =>
-      (Span { start: response.start, end: min(response.end, cancel.start) }, :answered)
-    (_, some(cancel)) => (cancel, :cancelled)
-  }
-}
-
 // Returns the verdict at cycle `start`, and how far toward `limit` it's sure to stay the same.
 fn stretch_from(window: Window, start: Cycle, limit: Cycle) -> Stretch {
   require start < limit
   claim start < result.end <= limit and result.is_right(window, start)
 
-  (settling, fate) = next_settling(window, start)
-    else return Stretch { end: limit, is_failed: true }
+  (span, fate) = settling.next(window, start) else return Stretch { end: limit, is_failed: true }
 
   // Those cycles settle the triggers from `bound` cycles before they start until they end.
-  first_settled = settling.start - window.bound
+  first_settled = span.start - window.bound
   if start < first_settled {
     return Stretch { end: min(limit, first_settled), is_failed: true }
   }
 
-  end = min(limit, settling.end)
+  end = min(limit, span.end)
   Stretch { end, cancelled_count: if fate is :cancelled { end - start } else { 0 } }
-}
-
-// Estimates how many stretches the triggers fall into. Only a change that comes while a trigger is
-// held can start another.
-pub fn steps(triggers: CycleSet, window: Window) -> Int {
-  changes = window.responses.spans_among(triggers) + window.cancels.spans_among(triggers)
-  min(triggers.spans.size + changes, triggers.count())
 }
 
 // Counts the triggers that are cancelled, and finds those that fail.

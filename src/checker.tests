@@ -1,5 +1,5 @@
 import ./combined { Union }
-import ./cycles { max_cycles }
+import ./cycles { Span, max_cycles }
 import ./waves { wave_of_bits }
 
 test "every trace of six cycles gets the same verdicts as it does one cycle at a time" {

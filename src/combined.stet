@@ -130,7 +130,7 @@ pub fn Union.of(take set: CycleSet) -> Union {
   Union { parts: [Part.of(Frozen.of(set))] }
 }
 
-fn Union.span_count(self) -> Int { @parts.sum(part => part.span_count) }
+pub fn Union.span_count(self) -> Int { @parts.sum(part => part.span_count) }
 
 // Estimates how many of the parts' spans meet the set.
 pub fn Union.spans_among(self, other: CycleSet) -> Int {

@@ -5,6 +5,7 @@ import ./conditions { Finder, holds }
 import ./cycles { CycleSet, Span }
 import ./plain { Window }
 import ./properties { Condition, Property }
+import ./settling
 import ./traces { Trace }
 
 pub data Verdict {
@@ -156,12 +157,8 @@ pub fn judge(edit finder: Finder, property: Property, range: Span) -> Verdict {
   triggers = finder.cycles(property.trigger).clipped(range).merged()
   responses = finder.cycles(property.response)
   found = Window { responses, cancels: finder.cycles(property.unless), bound: property.bound }
-  searches = checker.steps(triggers.value, found)
-  window = Window {
-    responses: found.responses.prepared_for(searches),
-    cancels: found.cancels.prepared_for(searches),
-    bound: property.bound,
-  }
+  searches = settling.steps(triggers.value, found)
+  window = settling.prepared_for(found, searches)
 
   prove every cycle: Int {
     window.responses.has(cycle) == holds(finder.recorded, property.response, cycle)

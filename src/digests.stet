@@ -1,0 +1,122 @@
+// Sums up what some responses and cancels would do to a trigger in each cycle, so that a checker
+// can leap over many of their changes at once. One digest serves any triggers and any bound.
+import ./cycles { Cycle, max_cycles }
+import ./plain { Window }
+import ./settling
+
+// The shortest summaries have this many spans. Fewer would take more memory, and more would leave
+// the checker further to walk at each end of a leap.
+pub const spans_per_summary = 32
+
+// What's true of triggers in all the cycles from `start` up to, but not including, `end`.
+pub data Summary {
+  start: Cycle,
+  end: Cycle,
+  longest_wait: Int = 0,
+  cancelled_count: Int = 0,  // This many are cancelled, given a bound that's long enough.
+  at_once_count: Int = 0,    // This many are cancelled in their own cycle.
+}
+
+// There's a response or a cancel from cycle t through `last`.
+pub spec fn is_settled(window: Window, t: Int, last: Int) -> Bool {
+  any cycle in t..last + 1 { window.responses.has(cycle) or window.cancels.has(cycle) }
+}
+
+// No trigger waits beyond the summary's end, so nothing that happens after that can affect it.
+pub spec fn Summary.is_true_of(self, window: Window) -> Bool {
+  @start <= @end
+    and (every t in @start..@end { is_settled(window, t, min(t + @longest_wait, @end - 1)) })
+    and @cancelled_count == range_list(@start, @end).count(t => window.gives(:cancelled, t))
+    and @at_once_count == range_list(@start, @end).count(t => window.cancels.has(t))
+}
+
+fn joined(first: Summary, second: Summary) -> Summary {
+  Summary {
+    start: first.start,
+    end: second.end,
+    longest_wait: max(first.longest_wait, second.longest_wait),
+    cancelled_count: first.cancelled_count + second.cancelled_count,
+    at_once_count: first.at_once_count + second.at_once_count,
+  }
+}
+
+// Sums up the cycles from `start` through the next span that settles them.
+fn next_summary(window: Window, start: Cycle) -> Summary? {
+  (span, fate) = try settling.next(window, start)
+  summary = Summary { start, end: span.end, longest_wait: span.start - start }
+  if fate is not :cancelled { return summary }
+
+  Summary { ..summary, cancelled_count: span.end - start, at_once_count: span.end - span.start }
+}
+
+fn shortest_summaries(window: Window) -> List<Summary> {
+  var summaries = List<Summary>(), current = Summary { start: 0, end: 0 }, span_count = 0
+  while next_summary(window, current.end) is some(next) {
+    if span_count == spans_per_summary {
+      summaries.push(current)
+      current = next
+      span_count = 1
+    } else {
+      current = joined(current, next)
+      span_count += 1
+    }
+  }
+
+  summaries + [current]
+}
+
+// The first level's summaries follow each other from cycle 0, and each later level joins pairs of
+// those in the level before.
+pub type Digest { pub readonly window: Window, levels: List<List<Summary>> }
+  claim @window.bound == max_cycles and not @levels.is_empty()
+  claim every level in @levels {
+    every summary in level { summary.is_true_of(@window) }
+  }
+
+// The window's bound is ignored.
+pub fn Digest.new(window: Window) -> Digest {
+  endless = Window { ..window, bound: max_cycles }
+  searches = window.responses.span_count() + window.cancels.span_count()
+  var levels = List<List<Summary>>()
+  var level = shortest_summaries(settling.prepared_for(endless, searches))
+  while level.size > 1 {
+    above = List.filled_by(level.size / 2, at => joined(level[2 * at], level[2 * at + 1]))
+    levels.push(level)
+    level = above
+  }
+
+  Digest { window: endless, levels: levels + [level] }
+}
+
+// Returns the position in the first level of the first summary that starts at or after this cycle.
+fn Digest.position_from(self, from: Int) -> Size {
+  @levels[0].partition_point(summary => summary.start < from)
+}
+
+// Returns the first cycle from this one on at which a summary starts.
+pub fn Digest.start_from(self, from: Int) -> Cycle? { @levels[0].get(@position_from(from))?.start }
+
+// Returns the longest summary from `start` that ends by `limit`, and has no wait beyond `bound`.
+pub fn Digest.longest(self, start: Cycle, limit: Cycle, bound: Cycle) -> Summary? {
+  claim if result is some(summary) {
+    summary.is_true_of(@window)
+      and summary.start == start
+      and start < summary.end <= limit
+      and summary.longest_wait <= bound
+  }
+
+  var longest: Summary? = none, at = @position_from(start)
+  for level in @levels {
+    summary = level.get(at) else break
+    if not (summary.start == start
+        and start < summary.end <= limit
+        and summary.longest_wait <= bound) {
+      break
+    }
+
+    longest = summary
+    at /= 2
+  }
+
+  longest
+}
