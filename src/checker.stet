@@ -1,6 +1,7 @@
 // The checker that the command runs. Its work depends on how often the signals change, and not on
 // the number of cycles or on the bound.
-import ./cycles { Cycle, CycleSet, with_span }
+import ./cycles { Cycle, CycleSet, max_cycles, with_span }
+import ./digests { Digest }
 import ./plain { Unanswered, Window, cancelled_before }
 import ./settling
 
@@ -30,8 +31,54 @@ fn stretch_from(window: Window, start: Cycle, limit: Cycle) -> Stretch {
   Stretch { end, cancelled_count: if fate is :cancelled { end - start } else { 0 } }
 }
 
+// A window in two halves: a digest of what it shares with other properties' windows, and the rest.
+pub data Shortcut { digest: Frozen<Digest>, own: Window }
+
+pub spec fn Shortcut.is_for(self, window: Window) -> Bool {
+  shared = @digest.value.window
+  every cycle: Int {
+    window.responses.has(cycle) == (shared.responses.has(cycle) or @own.responses.has(cycle))
+      and window.cancels.has(cycle) == (shared.cancels.has(cycle) or @own.cancels.has(cycle))
+  }
+}
+
+// Leaps over shared changes, while the window's own half stays the same and no trigger fails.
+fn Shortcut.leap(self, window: Window, start: Cycle, limit: Cycle) -> Stretch? {
+  require start < limit
+  proved require @is_for(window)
+  claim if result is some(stretch) {
+    start < stretch.end <= limit and stretch.is_right(window, start)
+  }
+
+  own = settling.next(@own, start)
+  if own is some((span, fate)) and span.start == start {
+    end = min(limit, span.end)
+    if fate is :cancelled { return Stretch { end, cancelled_count: end - start } }
+
+    // Each trigger has a response in its own cycle, so only a tie can cancel it.
+    summary = try @digest.value.longest(start, end, max_cycles)
+    return Stretch { end: summary.end, cancelled_count: summary.at_once_count }
+  }
+
+  quiet_end = if own is some((span, _)) { min(limit, span.start) } else { limit }
+  summary = try @digest.value.longest(start, quiet_end, window.bound)
+  Stretch { end: summary.end, cancelled_count: summary.cancelled_count }
+}
+
+// Leaps if it can, and otherwise goes no further than the next cycle from which it might.
+fn Shortcut.stretch_from(self, window: Window, start: Cycle, limit: Cycle) -> Stretch {
+  require start < limit
+  proved require @is_for(window)
+  claim start < result.end <= limit and result.is_right(window, start)
+
+  next = @digest.value.start_from(start) else limit
+  if start < next { return stretch_from(window, start, min(limit, next)) }
+  @leap(window, start, limit) else stretch_from(window, start, limit)
+}
+
 // Counts the triggers that are cancelled, and finds those that fail.
-pub fn unanswered(triggers: CycleSet, window: Window) -> Unanswered {
+pub fn unanswered(triggers: CycleSet, window: Window, shortcut: Shortcut? = none) -> Unanswered {
+  proved require if shortcut is some(given) { given.is_for(window) }
   claim same as plain.unanswered
   claim result.cancelled_count == cancelled_before(triggers, window, triggers.end())
   claim every t: Int {
@@ -46,7 +93,11 @@ pub fn unanswered(triggers: CycleSet, window: Window) -> Unanswered {
     invariant failed == plain.unanswered.after(t).failed
 
     start = max(t, firing.start)
-    stretch = stretch_from(window, start, firing.end)
+    stretch = if shortcut is some(given) {
+      given.stretch_from(window, start, firing.end)
+    } else {
+      stretch_from(window, start, firing.end)
+    }
 
     // The plain checker adds a failed stretch one cycle at a time, and passes over any other.
     prove every i in t..stretch.end + 1 {

@@ -1,6 +1,6 @@
 import ./combined { Union }
 import ./cycles { Span, max_cycles }
-import ./waves { wave_of_bits }
+import ./waves { wave, wave_of_bits }
 
 test "every trace of six cycles gets the same verdicts as it does one cycle at a time" {
   waves = List.filled_by(64, bits => wave_of_bits(bits))
@@ -44,4 +44,50 @@ test "the longest trace is judged at once, whatever the bound" {
   expect judged(always, empty, last, 8).cancelled_count == 9
   expect judged(always, last, last, max_cycles)
     == Unanswered { cancelled_count: max_cycles, failed: empty }
+}
+
+// All but the last of these are long enough for a leap.
+table Texture | picture: Str | times: Int {
+  off         | "."          | 150
+  on          | "#"          | 150
+  busy        | ".#"         | 75
+  sparse      | "#.."        | 50
+  uneven      | "##..#....#" | 15
+  pause       | "#........"  | 1
+}
+
+type Textures = List<Texture> where it.size <= 6
+type Bound = Int where 0 <= it <= 9
+
+fn drawn(textures: [Texture]) -> CycleSet {
+  wave(textures.map(texture => texture.picture.repeat(texture.times)).join(""))
+}
+
+fn either(first: Textures, second: Textures) -> Union {
+  Union { parts: Union.of(drawn(first)).parts + Union.of(drawn(second)).parts }
+}
+
+test "a shortcut changes no verdict" (
+  triggers: Textures,
+  responses: (Textures, Textures),
+  cancels: (Textures, Textures),
+  bound: Bound,
+) {
+  shared = Window {
+    responses: either([:busy, :uneven, :sparse], responses.0),
+    cancels: either([], cancels.0),
+    bound,
+  }
+
+  own = Window { responses: either([], responses.1), cancels: either([], cancels.1), bound }
+  window = Window {
+    responses: Union { parts: shared.responses.parts + own.responses.parts },
+    cancels: Union { parts: shared.cancels.parts + own.cancels.parts },
+    bound,
+  }
+
+  shortcut = Shortcut { digest: Frozen.of(Digest(shared)), own }
+  for held in [drawn(triggers), wave("#".repeat(999))] {
+    expect unanswered(held, window, shortcut) == plain.unanswered(held, window)
+  }
 }
