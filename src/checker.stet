@@ -1,5 +1,6 @@
 // The checker that the command runs. Its work depends on how often the signals change, and not on
 // the number of cycles or on the bound.
+import ./combined { Union }
 import ./cycles { Cycle, CycleSet, max_cycles, with_span }
 import ./digests { Digest }
 import ./plain { Unanswered, Window, cancelled_before }
@@ -39,6 +40,19 @@ pub spec fn Shortcut.is_for(self, window: Window) -> Bool {
   every cycle: Int {
     window.responses.has(cycle) == (shared.responses.has(cycle) or @own.responses.has(cycle))
       and window.cancels.has(cycle) == (shared.cancels.has(cycle) or @own.cancels.has(cycle))
+  }
+}
+
+// Puts the halves together. Any other parts would give the same verdicts, but could take many steps
+// to cross one summary.
+pub fn Shortcut.window(self) -> Window {
+  claim @is_for(result) and result.bound == @own.bound
+
+  shared = @digest.value.window
+  Window {
+    responses: Union { parts: shared.responses.parts + @own.responses.parts },
+    cancels: Union { parts: shared.cancels.parts + @own.cancels.parts },
+    bound: @own.bound,
   }
 }
 

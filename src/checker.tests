@@ -80,13 +80,8 @@ test "a shortcut changes no verdict" (
   }
 
   own = Window { responses: either([], responses.1), cancels: either([], cancels.1), bound }
-  window = Window {
-    responses: Union { parts: shared.responses.parts + own.responses.parts },
-    cancels: Union { parts: shared.cancels.parts + own.cancels.parts },
-    bound,
-  }
-
   shortcut = Shortcut { digest: Frozen.of(Digest(shared)), own }
+  window = shortcut.window()
   for held in [drawn(triggers), wave("#".repeat(999))] {
     expect unanswered(held, window, shortcut) == plain.unanswered(held, window)
   }

@@ -65,7 +65,7 @@ fn Finder.term_cycles(edit self, term: Term) -> Frozen<Union> {
   cycles
 }
 
-fn Finder.alternative_cycles(edit self, alternative: Alternative) -> Frozen<Union> {
+pub fn Finder.alternative_cycles(edit self, alternative: Alternative) -> Frozen<Union> {
   claim identical(@recorded, old @recorded)
   claim succeeds == all_make_sense(@recorded, alternative)
   claim if succeeds {

@@ -76,9 +76,7 @@ pub type Digest { pub readonly window: Window, levels: List<List<Summary>> }
 // The window's bound is ignored.
 pub fn Digest.new(window: Window) -> Digest {
   endless = Window { ..window, bound: max_cycles }
-  searches = window.responses.span_count() + window.cancels.span_count()
-  var levels = List<List<Summary>>()
-  var level = shortest_summaries(settling.prepared_for(endless, searches))
+  var levels = List<List<Summary>>(), level = shortest_summaries(endless)
   while level.size > 1 {
     above = List.filled_by(level.size / 2, at => joined(level[2 * at], level[2 * at + 1]))
     levels.push(level)

@@ -8,6 +8,7 @@ import ./cycles { Cycle, Span }
 import ./properties { Property }
 import ./ranges { Range }
 import ./report { Report }
+import ./shortcuts { Shortcuts }
 import ./syntax { Mistake }
 import ./traces { Trace }
 import ./verdicts { Verdict, fails_at, is_answered_at, makes_sense }
@@ -145,8 +146,8 @@ fn judge_all(recorded: Trace, wanted: [Property], range: Span) -> List<Verdict> 
       and every verdict in result { verdict.is_true_of(recorded) and verdict.range == range }
   }
 
-  var finder = Finder(recorded)
-  wanted.map(property => verdicts.judge(edit finder, property, range) catch e {
+  var finder = Finder(recorded), shortcuts = Shortcuts(recorded)
+  wanted.map(property => verdicts.judge(edit finder, edit shortcuts, property, range) catch e {
     fail refusal("'{property}'", e)
   })
 }

@@ -27,6 +27,12 @@ pub fn Trace.signal(self, name: Str) -> read Signal {
   @signals.get(name) else fail Mistake { message: "the trace has no signal named \"{name}\"" }
 }
 
+pub fn Trace.run_count(self) -> Int {
+  var count = 0
+  for _, signal in @signals { count += signal.runs.size }
+  count
+}
+
 // A run is VALUE*CYCLES, or just VALUE for one cycle.
 fn add_run(edit signal: Signal, run: Str) {
   // A run that's accepted holds just the value that's written, for just that many cycles.

@@ -6,6 +6,7 @@ import ./cycles { CycleSet, Span }
 import ./plain { Window }
 import ./properties { Condition, Property }
 import ./settling
+import ./shortcuts { Shortcuts }
 import ./traces { Trace }
 
 pub data Verdict {
@@ -105,9 +106,16 @@ pub spec fn Verdict.is_true_of(self, recorded: Trace) -> Bool {
 }
 
 // Judges the triggers in `range`. Their windows may run past it, and see the whole trace.
-pub fn judge(edit finder: Finder, property: Property, range: Span) -> Verdict {
+pub fn judge(
+  edit finder: Finder,
+  edit shortcuts: Shortcuts,
+  property: Property,
+  range: Span,
+) -> Verdict {
   from property
+  proved require identical(shortcuts.recorded, finder.recorded)
   claim identical(finder.recorded, old finder.recorded)
+  claim identical(shortcuts.recorded, old shortcuts.recorded)
 
   // A property is refused for a missing signal, or a bus that's tested as a bit, and nothing else.
   claim succeeds == makes_sense(finder.recorded, property)
@@ -157,8 +165,9 @@ pub fn judge(edit finder: Finder, property: Property, range: Span) -> Verdict {
   triggers = finder.cycles(property.trigger).clipped(range).merged()
   responses = finder.cycles(property.response)
   found = Window { responses, cancels: finder.cycles(property.unless), bound: property.bound }
-  searches = settling.steps(triggers.value, found)
-  window = settling.prepared_for(found, searches)
+  steps = settling.steps(triggers.value, found)
+  shortcut = shortcuts.find(edit finder, property, triggers.value, steps)
+  window = shortcut?.window() else settling.prepared_for(found, steps)
 
   prove every cycle: Int {
     window.responses.has(cycle) == holds(finder.recorded, property.response, cycle)
@@ -169,7 +178,7 @@ pub fn judge(edit finder: Finder, property: Property, range: Span) -> Verdict {
     triggers.value.has(t) == (range.has(t) and holds(finder.recorded, property.trigger, t))
   }
 
-  unanswered = checker.unanswered(triggers.value, window)
+  unanswered = checker.unanswered(triggers.value, window, shortcut)
   prove every t: Int {
     unanswered.failed.has(t) == (range.has(t) and fails_at(finder.recorded, property, t))
   }

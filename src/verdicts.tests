@@ -7,8 +7,8 @@ const everywhere = Span { start: 0, end: max_cycles }
 fn judged(recorded: Trace, property: Property) -> Verdict {
   from property
 
-  var fresh = Finder(recorded)
-  judge(edit fresh, property, everywhere)
+  var fresh = Finder(recorded), kept = Shortcuts(recorded)
+  judge(edit fresh, edit kept, property, everywhere)
 }
 
 fn verdict(property: Property) -> Verdict {
@@ -68,16 +68,23 @@ test "names and values are compared as they're spelled" {
 
 test "a verdict doesn't depend on the properties that were judged before it" {
   recorded = traces.parse("bus 1 2 1 0\nbit 0 1 0 0")
-  var reused = Finder(recorded)
-  expect judge(edit reused, properties.parse("bus=1 -> bit within 1"), everywhere).failed
+  var reused = Finder(recorded), kept = Shortcuts(recorded)
+  expect judge(edit reused, edit kept, properties.parse("bus=1 -> bit within 1"), everywhere).failed
     == wave("..#.")
-  expect judge(edit reused, properties.parse("bus=1 -> !bit within 0"), everywhere).failed
-    == wave("....")
-  expect judge(edit reused, properties.parse("bit -> bus=1 within 0"), everywhere).failed
+  expect judge(
+    edit reused,
+    edit kept,
+    properties.parse("bus=1 -> !bit within 0"),
+    everywhere,
+  ).failed == wave("....")
+  expect judge(edit reused, edit kept, properties.parse("bit -> bus=1 within 0"), everywhere).failed
     == wave(".#..")
-  expect judge(edit reused, properties.parse("bus -> bit within 1"), everywhere) fails Mistake {
-    ..,
-  }
+  expect judge(
+    edit reused,
+    edit kept,
+    properties.parse("bus -> bit within 1"),
+    everywhere,
+  ) fails Mistake { .. }
 }
 
 test "!= is true of any other value, unless every character of it is x or z" {
@@ -95,14 +102,59 @@ test "a term that makes no sense is refused, even if it can't affect the verdict
 
 test "the same terms mean something else when they're joined another way" {
   recorded = traces.parse("a 0 0 1 1\nb 0 1 0 1\nstuck 0*4")
-  var reused = Finder(recorded)
+  var reused = Finder(recorded), kept = Shortcuts(recorded)
   for (trigger, cycles) in [
     ("a && b", "...#"),
     ("a || b", ".###"),
     ("a && !b", "..#."),
     ("a", "..##"),
   ] {
-    expect judge(edit reused, properties.parse("{trigger} -> stuck within 0"), everywhere).failed
-      == wave(cycles)
+    expect judge(
+      edit reused,
+      edit kept,
+      properties.parse("{trigger} -> stuck within 0"),
+      everywhere,
+    ).failed == wave(cycles)
+  }
+}
+
+const busy_signals = """
+  gnt {"0 1 ".repeat(150)} 0*5 {"0 0 1 ".repeat(98)} 1
+  rst {"0 0 1 ".repeat(100)} {"0*6 1 ".repeat(40)} 0*20
+  bus {"A x B x ".repeat(70)} IDLE*4 {"B x*2 C ".repeat(79)}
+  all 1*600
+  some 0*7 1*400 0*10 1*183
+  err 0*150 1*2 0*448
+  ack 0*100 1*300 0*200
+  """
+
+table Settler | written: Str {
+  gnt         | "gnt"
+  rst         | "rst"
+  bus         | "bus!=IDLE"
+  err         | "err"
+  ack         | "ack"
+  both        | "gnt && !rst"
+}
+
+type Response = List<Settler> where 1 <= it.size <= 2
+type Unless = List<Settler> where it.size <= 2
+type Bound = Int where 0 <= it <= 8
+type Promises = List<(Bool, Response, Bound, Unless)> where it.size <= 8
+
+test "properties that share busy signals get the verdicts that they get alone" (
+  promises: Promises,
+) {
+  recorded = traces.parse(busy_signals)
+  var reused = Finder(recorded), kept = Shortcuts(recorded)
+  for (is_always, response, bound, unless) in promises + promises + promises {
+    var text = if is_always { "all" } else { "some" }
+    text += " -> {response.map(term => term.written).join(" || ")} within {bound}"
+    if not unless.is_empty() {
+      text += " unless {unless.map(term => term.written).join(" || ")}"
+    }
+
+    property = properties.parse(text)
+    expect judge(edit reused, edit kept, property, everywhere) == judged(recorded, property)
   }
 }

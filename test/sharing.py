@@ -32,6 +32,7 @@ PROMISES = [
     "gnt within 8 unless err@",
     "gnt || ack@ within 0",
     "gnt || !gnt within 0 unless rare",
+    "gnt || fell(gnt) || rst || bus=B || err@ within 0 unless rose(rst)",
 ]
 
 
