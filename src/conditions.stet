@@ -53,7 +53,7 @@ fn Finder.term_cycles(edit self, term: Term) -> Frozen<Union> {
 
   if @terms.get(term) is some(known) { return known }
   cycles = Frozen.of(
-    if terms.base_of(term) is some(base) {
+    if terms.base_of(@recorded, term) is some(base) {
       shared = @term_cycles(base).value.merged()
       terms.cycles_among(@recorded, term, shared)
     } else {
@@ -96,6 +96,7 @@ pub fn Finder.cycles(edit self, condition: Condition) -> Union {
   }
 
   var parts = List<Part>()
+  parts.reserve_exact(condition.alternatives.size)
   for alternative in condition.alternatives {
     parts.extend(@alternative_cycles(alternative).value.parts)
   }

@@ -4,8 +4,11 @@ import ./cycles { Cycle, CycleSet, max_cycles }
 // The signal has this value from `start` up to, but not including, `end`.
 pub data Run { start: Cycle, end: Cycle, value: Text }
 
-// `width` is the size of its longest value.
-pub type Signal { pub readonly runs: List<Run>, pub readonly width: Size }
+pub type Signal {
+  pub readonly runs: List<Run>,
+  pub readonly width: Size,  // the size of its longest value
+  pub readonly unknown_run_count: Int,
+}
   // The runs follow each other from cycle 0, with no gaps and no overlaps.
   claim every run in @runs { run.start < run.end }
   claim every i, run in @runs {
@@ -15,7 +18,7 @@ pub type Signal { pub readonly runs: List<Run>, pub readonly width: Size }
     every i in 0..j { @runs[i].end <= @runs[j].start }
   }
 
-pub fn Signal.new() -> Signal { Signal { runs: [], width: 0 } }
+pub fn Signal.new() -> Signal { Signal { runs: [], width: 0, unknown_run_count: 0 } }
 
 pub spec fn Signal.has_value(self, value: Str, cycle: Int) -> Bool {
   any run in @runs { run.start <= cycle < run.end and run.value == value }
@@ -51,6 +54,7 @@ pub fn Signal.hold(edit self, take value: Text, count: Int) {
   if edit @runs.last() is some(last) and last.value == value {
     last.end = start + count
   } else {
+    if is_unknown(value) { @unknown_run_count += 1 }
     @runs.push(Run { start, end: start + count, value })
   }
 }

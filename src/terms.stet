@@ -108,19 +108,23 @@ pub fn cycles_where(recorded: Trace, term: Term) -> CycleSet {
   }
 }
 
-// Every `s!=VALUE` is true in nearly the same cycles as `s!=x`, and likewise inside `rose`. Returns
-// that term, whose cycles they can all share. Any other term is true in cycles of its own.
-pub fn base_of(term: Term) -> Term? {
+// On a signal that's often unknown, every `s!=VALUE` is true in nearly the same cycles as `s!=x`,
+// and likewise inside `rose`. Returns that term, whose cycles they can all share. Any other term
+// takes memory only by the runs of its own value.
+pub fn base_of(recorded: Trace, term: Term) -> Term? {
   if term.test.comparison is not :unequal or term.test.value == "x" or term.edge == :fell {
     return none
   }
+
+  signal = recorded.signal(term.test.signal) catch _ { return none }
+  if signal.unknown_run_count <= few { return none }
 
   Term { edge: term.edge, test: Test { ..term.test, value: "x" } }
 }
 
 // Returns the term's cycles, given those of its base, in memory that goes by the runs of its value.
 pub fn cycles_among(recorded: Trace, term: Term, base: Frozen<CycleSet>) -> Union {
-  proved require base_of(term) is some(shared)
+  proved require base_of(recorded, term) is some(shared)
     and every cycle: Int { base.value.has(cycle) == is_true(recorded, shared, cycle) }
 
   claim succeeds == makes_sense(recorded, term)
