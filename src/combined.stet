@@ -179,20 +179,18 @@ pub fn Union.clipped(take self, span: Span) -> Union {
   @within(kept)
 }
 
-spec fn all_have(unions: [Frozen<Union>], cycle: Int) -> Bool {
-  every union in unions { union.value.has(cycle) }
+spec fn all_have(unions: [Union], cycle: Int) -> Bool {
+  every union in unions { union.has(cycle) }
 }
 
-fn is_quieter(first: Frozen<Union>, second: Frozen<Union>) -> Bool {
-  first.value.span_count() < second.value.span_count()
-}
+fn is_quieter(first: Union, second: Union) -> Bool { first.span_count() < second.span_count() }
 
 // Returns the cycles that are in every union. It always combines the two quietest, so that their
 // number doesn't multiply the time that their spans take.
-pub fn intersection(take unions: List<Frozen<Union>>) -> Frozen<Union> {
+pub fn intersection(take unions: List<Union>) -> Union {
   require not unions.is_empty()
   claim every cycle: Int {
-    result.value.has(cycle) == every union in old unions { union.value.has(cycle) }
+    result.has(cycle) == every union in old unions { union.has(cycle) }
   }
 
   var pending = Heap.of(unions, is_quieter)
@@ -203,7 +201,7 @@ pub fn intersection(take unions: List<Frozen<Union>>) -> Frozen<Union> {
 
     first = pending.pop(is_quieter) else panic("there's always a union left")
     second = pending.pop(is_quieter) else return first
-    pending.push(Frozen.of(second.value.within(first.value.merged().value)), is_quieter)
+    pending.push(second.within(first.merged().value), is_quieter)
   }
 }
 

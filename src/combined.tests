@@ -4,7 +4,7 @@ import ./waves { wave, wave_of_bits }
 fn union_of(sets: [CycleSet]) -> Union { Union { parts: sets.map(set => Part.of(Frozen.of(set))) } }
 
 fn common_to(sets: [CycleSet]) -> CycleSet {
-  intersection(sets.map(set => Frozen.of(Union.of(set)))).value.merged().value
+  intersection(sets.map(set => Union.of(set))).merged().value
 }
 
 test "every three sets of five cycles combine as their bits do" {

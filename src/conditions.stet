@@ -25,17 +25,16 @@ pub spec fn makes_sense(recorded: Trace, condition: Condition) -> Bool {
 // Looks for each term and each alternative once, however many conditions have it.
 pub type Finder {
   pub readonly recorded: read Trace,
-  terms: Map<Term, Frozen<Union>>,
-  alternatives: Map<Alternative, Frozen<Union>>,
+  terms: Map<Term, Union>,
+  alternatives: Map<Alternative, Union>,
 }
   claim every term, cycles in @terms {
     terms.makes_sense(@recorded, term)
-      and every cycle: Int { cycles.value.has(cycle) == is_true(@recorded, term, cycle) }
+      and every cycle: Int { cycles.has(cycle) == is_true(@recorded, term, cycle) }
   }
   claim every alternative, cycles in @alternatives {
-    all_make_sense(@recorded, alternative) and every cycle: Int {
-      cycles.value.has(cycle) == are_true(@recorded, alternative, cycle)
-    }
+    all_make_sense(@recorded, alternative)
+      and every cycle: Int { cycles.has(cycle) == are_true(@recorded, alternative, cycle) }
   }
 
 pub fn Finder.new(recorded: Trace) -> Finder {
@@ -44,34 +43,30 @@ pub fn Finder.new(recorded: Trace) -> Finder {
   Finder { recorded, terms: Map(), alternatives: Map() }
 }
 
-fn Finder.term_cycles(edit self, term: Term) -> Frozen<Union> {
+fn Finder.term_cycles(edit self, term: Term) -> Union {
   claim identical(@recorded, old @recorded)
   claim succeeds == terms.makes_sense(@recorded, term)
   claim if succeeds {
-    every cycle: Int { result.value.has(cycle) == is_true(@recorded, term, cycle) }
+    every cycle: Int { result.has(cycle) == is_true(@recorded, term, cycle) }
   }
 
   if @terms.get(term) is some(known) { return known }
-  cycles = Frozen.of(
-    if terms.base_of(@recorded, term) is some(base) {
-      shared = @term_cycles(base).value.merged()
-      terms.cycles_among(@recorded, term, shared)
-    } else {
-      Union.of(terms.cycles_where(@recorded, term))
-    }
-  )
+  cycles = if terms.base_of(@recorded, term) is some(base) {
+    shared = @term_cycles(base).merged()
+    terms.cycles_among(@recorded, term, shared)
+  } else {
+    Union.of(terms.cycles_where(@recorded, term))
+  }
 
   @terms[term] = cycles
   cycles
 }
 
-pub fn Finder.alternative_cycles(edit self, alternative: Alternative) -> Frozen<Union> {
+pub fn Finder.alternative_cycles(edit self, alternative: Alternative) -> Union {
   claim identical(@recorded, old @recorded)
   claim succeeds == all_make_sense(@recorded, alternative)
   claim if succeeds {
-    every cycle: Int {
-      result.value.has(cycle) == are_true(@recorded, alternative, cycle)
-    }
+    every cycle: Int { result.has(cycle) == are_true(@recorded, alternative, cycle) }
   }
 
   if alternative is [only] { return @term_cycles(only) }
@@ -79,7 +74,7 @@ pub fn Finder.alternative_cycles(edit self, alternative: Alternative) -> Frozen<
 
   sets = alternative.map(term => @term_cycles(term))
   prove every at, term in alternative {
-    every cycle: Int { sets[at].value.has(cycle) == is_true(@recorded, term, cycle) }
+    every cycle: Int { sets[at].has(cycle) == is_true(@recorded, term, cycle) }
   }
 
   cycles = combined.intersection(sets)
@@ -95,11 +90,10 @@ pub fn Finder.cycles(edit self, condition: Condition) -> Union {
     every cycle: Int { result.has(cycle) == holds(@recorded, condition, cycle) }
   }
 
+  if condition.alternatives is [only] { return @alternative_cycles(only) }
+
   var parts = List<Part>()
-  parts.reserve_exact(condition.alternatives.size)
-  for alternative in condition.alternatives {
-    parts.extend(@alternative_cycles(alternative).value.parts)
-  }
+  for alternative in condition.alternatives { parts.extend(@alternative_cycles(alternative).parts) }
 
   Union { parts }
 }

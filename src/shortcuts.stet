@@ -98,7 +98,7 @@ pub fn Shortcuts.find(
   (shared_response, own_response) = @split(property.response, steps)
   (shared_unless, own_unless) = @split(property.unless, steps)
   for alternative in property.response.alternatives + property.unless.alternatives {
-    cost = finder.alternative_cycles(alternative).value.spans_among(triggers)
+    cost = finder.alternative_cycles(alternative).spans_among(triggers)
     @alternative_steps.get_or_insert(alternative, 0) += cost
   }
 
