@@ -12,7 +12,7 @@ data Stretch { end: Cycle, is_failed: Bool = false, cancelled_count: Int = 0 }
 // It's what the rules give, if there's a trigger in each of its cycles.
 spec fn Stretch.is_right(self, window: Window, start: Int) -> Bool {
   (every t in start..@end { window.gives(:failed, t) == @is_failed })
-    and @cancelled_count == range_list(start, @end).count(t => window.gives(:cancelled, t))
+    and @cancelled_count == window.cancellations(start, @end)
 }
 
 // Returns the verdict at cycle `start`, and how far toward `limit` it's sure to stay the same.
@@ -56,6 +56,18 @@ pub fn Shortcut.window(self) -> Window {
   }
 }
 
+// A trigger that's settled in time has the same fate in any window that's the same until then.
+proof fn keeps_its_fate(shared: Window, window: Window, t: Int, last: Int) {
+  require digests.is_settled(shared, t, last) and last <= t + min(shared.bound, window.bound)
+  require every cycle in t..last + 1 {
+    window.responses.has(cycle) == shared.responses.has(cycle)
+      and window.cancels.has(cycle) == shared.cancels.has(cycle)
+  }
+
+  claim not window.gives(:failed, t)
+  claim window.gives(:cancelled, t) == shared.gives(:cancelled, t)
+}
+
 // Leaps over shared changes, while the window's own half stays the same and no trigger fails.
 fn Shortcut.leap(self, window: Window, start: Cycle, limit: Cycle) -> Stretch? {
   require start < limit
@@ -76,6 +88,13 @@ fn Shortcut.leap(self, window: Window, start: Cycle, limit: Cycle) -> Stretch? {
 
   quiet_end = if own is some((span, _)) { min(limit, span.start) } else { limit }
   summary = try @digest.value.longest(start, quiet_end, window.bound)
+  spec shared = @digest.value.window
+  prove every t in start..summary.end {
+    not window.gives(:failed, t) and window.gives(:cancelled, t) == shared.gives(:cancelled, t)
+  } by {
+    keeps_its_fate(shared, window, t, min(t + summary.longest_wait, summary.end - 1))
+  }
+
   Stretch { end: summary.end, cancelled_count: summary.cancelled_count }
 }
 
@@ -104,6 +123,11 @@ pub fn unanswered(triggers: CycleSet, window: Window, shortcut: Shortcut? = none
     invariant 0 <= at and t <= triggers.end() and failed.end() <= t
     invariant every position, span in triggers.spans { (position < at) == (span.end <= t) }
     invariant cancelled_count == cancelled_before(triggers, window, t)
+    invariant every earlier: Int {
+      failed.has(earlier)
+        == (earlier < t and triggers.has(earlier) and window.gives(:failed, earlier))
+    }
+
     invariant failed == plain.unanswered.after(t).failed
 
     start = max(t, firing.start)
@@ -111,6 +135,11 @@ pub fn unanswered(triggers: CycleSet, window: Window, shortcut: Shortcut? = none
       given.stretch_from(window, start, firing.end)
     } else {
       stretch_from(window, start, firing.end)
+    }
+
+    proof plain.count_on(triggers, window, t, start, stretch.end)
+    prove every i in t..stretch.end {
+      (triggers.has(i) and window.gives(:failed, i)) == (stretch.is_failed and start <= i)
     }
 
     // The plain checker adds a failed stretch one cycle at a time, and passes over any other.

@@ -24,13 +24,25 @@ pub spec fn is_settled(window: Window, t: Int, last: Int) -> Bool {
 
 // No trigger waits beyond the summary's end, so nothing that happens after that can affect it.
 pub spec fn Summary.is_true_of(self, window: Window) -> Bool {
+  opaque
   @start <= @end
     and (every t in @start..@end { is_settled(window, t, min(t + @longest_wait, @end - 1)) })
-    and @cancelled_count == range_list(@start, @end).count(t => window.gives(:cancelled, t))
+    and @cancelled_count == window.cancellations(@start, @end)
     and @at_once_count == range_list(@start, @end).count(t => window.cancels.has(t))
 }
 
 fn joined(first: Summary, second: Summary) -> Summary {
+  claim result.start == first.start and result.end == second.end
+  claim every window: Window {
+    if first.is_true_of(window) and second.is_true_of(window) and first.end == second.start {
+      result.is_true_of(window)
+    }
+  } by {
+    if first.is_true_of(window) and second.is_true_of(window) and first.end == second.start {
+      range_list_join(first.start, first.end, second.end)
+    }
+  }
+
   Summary {
     start: first.start,
     end: second.end,
@@ -42,16 +54,36 @@ fn joined(first: Summary, second: Summary) -> Summary {
 
 // Sums up the cycles from `start` through the next span that settles them.
 fn next_summary(window: Window, start: Cycle) -> Summary? {
+  proved require window.bound == max_cycles
+  claim if result is some(summary) { summary.start == start and summary.is_true_of(window) }
+
   (span, fate) = try settling.next(window, start)
+  prove every t in start..span.end { window.gives(:cancelled, t) == (fate is :cancelled) } by {
+    prove window.cancels.has(max(t, span.start)) == (fate is :cancelled)
+  }
+
+  proof range_list_join(start, span.start, span.end)
   summary = Summary { start, end: span.end, longest_wait: span.start - start }
   if fate is not :cancelled { return summary }
 
   Summary { ..summary, cancelled_count: span.end - start, at_once_count: span.end - span.start }
 }
 
+// The summaries are true, and each starts where the one before it ends.
+spec fn is_level(summaries: [Summary], window: Window) -> Bool {
+  (every summary in summaries { summary.is_true_of(window) })
+    and every at in 1..summaries.size { summaries[at - 1].end == summaries[at].start }
+}
+
 fn shortest_summaries(window: Window) -> List<Summary> {
+  proved require window.bound == max_cycles
+  claim is_level(result, window)
+
   var summaries = List<Summary>(), current = Summary { start: 0, end: 0 }, span_count = 0
   while next_summary(window, current.end) is some(next) {
+    invariant is_level(summaries, window) and current.is_true_of(window)
+    invariant if summaries.last() is some(last) { last.end == current.start }
+
     if span_count == spans_per_summary {
       summaries.push(current)
       current = next
@@ -65,6 +97,14 @@ fn shortest_summaries(window: Window) -> List<Summary> {
   summaries + [current]
 }
 
+fn paired(level: [Summary]) -> List<Summary> {
+  claim every window: Window {
+    if is_level(level, window) { is_level(result, window) }
+  }
+
+  List.filled_by(level.size / 2, at => joined(level[2 * at], level[2 * at + 1]))
+}
+
 // The first level's summaries follow each other from cycle 0, and each later level joins pairs of
 // those in the level before.
 pub type Digest { pub readonly window: Window, levels: List<List<Summary>> }
@@ -75,10 +115,15 @@ pub type Digest { pub readonly window: Window, levels: List<List<Summary>> }
 
 // The window's bound is ignored.
 pub fn Digest.new(window: Window) -> Digest {
+  claim result.window.agrees_with(window)
+
   endless = Window { ..window, bound: max_cycles }
   var levels = List<List<Summary>>(), level = shortest_summaries(endless)
   while level.size > 1 {
-    above = List.filled_by(level.size / 2, at => joined(level[2 * at], level[2 * at + 1]))
+    invariant is_level(level, endless)
+    invariant every done in levels { is_level(done, endless) }
+
+    above = paired(level)
     levels.push(level)
     level = above
   }

@@ -26,9 +26,35 @@ pub spec fn Window.gives(self, fate: Fate, t: Int) -> Bool {
   }
 }
 
+// The two have their responses and their cancels in the same cycles.
+pub spec fn Window.agrees_with(self, other: Window) -> Bool {
+  every cycle: Int {
+    @responses.has(cycle) == other.responses.has(cycle)
+      and @cancels.has(cycle) == other.cancels.has(cycle)
+  }
+}
+
+// The number of cycles from `start` up to `end` in which a trigger would be cancelled.
+pub spec fn Window.cancellations(self, start: Int, end: Int) -> Int {
+  range_list(start, end).count(t => @gives(:cancelled, t))
+}
+
 // The number of triggers before cycle `end` that are cancelled.
 pub spec fn cancelled_before(triggers: CycleSet, window: Window, end: Int) -> Int {
   range_list(0, end).count(t => triggers.has(t) and window.gives(:cancelled, t))
+}
+
+// Counting on through a gap in the triggers, and then through a stretch of them.
+pub proof fn count_on(triggers: CycleSet, window: Window, from: Int, start: Int, end: Int) {
+  require 0 <= from <= start <= end
+  require every t in from..end { triggers.has(t) == (start <= t) }
+  decreases end - from
+  claim cancelled_before(triggers, window, end)
+    == cancelled_before(triggers, window, from) + window.cancellations(start, end)
+
+  if from < end {
+    count_on(triggers, window, from, min(start, end - 1), end - 1)
+  }
 }
 
 fn occurs(events: CycleSet, cycle: Int) -> Bool {

@@ -4,6 +4,20 @@ import ./plain { Fate, Window }
 
 // Returns the first cycles from `start` on that would settle a trigger, and how.
 pub fn next(window: Window, start: Cycle) -> (Span, Fate)? {
+  // Nothing comes before them.
+  claim every cycle: Int {
+    if start <= cycle and (window.responses.has(cycle) or window.cancels.has(cycle)) {
+      result is some((span, _)) and span.start <= cycle
+    }
+  }
+
+  claim if result is some((span, fate)) {
+    start <= span.start < span.end and fate is not :failed and every cycle in span.start..span.end {
+      window.cancels.has(cycle) == (fate is :cancelled)
+        and (window.responses.has(cycle) or fate is :cancelled)
+    }
+  }
+
   match (window.responses.span_from(start), window.cancels.span_from(start)) {
     (none, none) => none
     (some(response), none) => (response, :answered)
@@ -22,6 +36,8 @@ pub fn steps(triggers: CycleSet, window: Window) -> Int {
 
 // Returns the same window, in the parts that suit about this many searches.
 pub fn prepared_for(take window: Window, searches: Int) -> Window {
+  claim result.agrees_with(old window) and result.bound == (old window).bound
+
   Window {
     responses: window.responses.prepared_for(searches),
     cancels: window.cancels.prepared_for(searches),

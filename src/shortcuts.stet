@@ -1,7 +1,7 @@
 // Decides when a busy response or reset is worth a digest, and keeps the digests. Each is only made
 // once as much has been spent without it as it costs, so one that's never used again loses little.
 import ./checker { Shortcut }
-import ./conditions { Finder, holds }
+import ./conditions { Finder, holds, makes_sense }
 import ./cycles { Cycle, CycleSet, few }
 import ./digests { Digest, spans_per_summary }
 import ./plain { Window }
@@ -22,7 +22,15 @@ spec fn Settlers.are_in(self, window: Window, recorded: Trace) -> Bool {
   }
 }
 
+spec fn Settlers.make_sense(self, recorded: Trace) -> Bool {
+  makes_sense(recorded, @response) and makes_sense(recorded, @unless)
+}
+
 fn Settlers.window(self, edit finder: Finder, bound: Cycle) -> Window {
+  claim identical(finder.recorded, old finder.recorded)
+  claim succeeds == @make_sense(finder.recorded)
+  claim if succeeds { @are_in(result, finder.recorded) and result.bound == bound }
+
   Window { responses: finder.cycles(@response), cancels: finder.cycles(@unless), bound }
 }
 
@@ -47,6 +55,15 @@ pub fn Shortcuts.new(recorded: Trace) -> Shortcuts {
 // Splits off the alternatives that have already cost about as much as this many steps. The rest are
 // left out of a digest, so that properties that differ only in quiet ones can share it.
 fn Shortcuts.split(self, condition: Condition, steps: Int) -> (Condition, Condition) {
+  claim if makes_sense(@recorded, condition) {
+    makes_sense(@recorded, result.0) and makes_sense(@recorded, result.1)
+  }
+
+  claim every cycle: Int {
+    holds(@recorded, condition, cycle)
+      == (holds(@recorded, result.0, cycle) or holds(@recorded, result.1, cycle))
+  }
+
   var costly = List<Alternative>(), rest = List<Alternative>()
   for alternative in condition.alternatives {
     if (@alternative_steps.get(alternative) else 0) > steps / spans_per_summary {
@@ -61,6 +78,10 @@ fn Shortcuts.split(self, condition: Condition, steps: Int) -> (Condition, Condit
 
 // Returns the digest, or none if going this many steps without it still wouldn't have paid for it.
 fn Shortcuts.digest(edit self, settlers: Settlers, window: Window, steps: Int) -> Frozen<Digest>? {
+  proved require settlers.are_in(window, @recorded)
+  claim identical(@recorded, old @recorded)
+  claim if result is some(digest) { settlers.are_in(digest.value.window, @recorded) }
+
   if @digests.get(settlers) is some(known) { return known }
 
   span_count = window.responses.span_count() + window.cancels.span_count()
@@ -93,6 +114,23 @@ pub fn Shortcuts.find(
   triggers: CycleSet,
   steps: Int,
 ) -> Shortcut? {
+  proved require identical(finder.recorded, @recorded)
+  proved require makes_sense(@recorded, property.response)
+    and makes_sense(@recorded, property.unless)
+  claim identical(@recorded, old @recorded) and identical(finder.recorded, old finder.recorded)
+  claim succeeds
+
+  // Its two halves have the property's responses and cancels between them, and no others.
+  claim if succeeds and result is some(shortcut) {
+    shared = shortcut.digest.value.window
+    shortcut.own.bound == property.bound and every cycle: Int {
+      holds(@recorded, property.response, cycle)
+          == (shared.responses.has(cycle) or shortcut.own.responses.has(cycle))
+        and holds(@recorded, property.unless, cycle)
+          == (shared.cancels.has(cycle) or shortcut.own.cancels.has(cycle))
+    }
+  }
+
   if steps <= spans_per_summary * triggers.spans.size { return none }
 
   (shared_response, own_response) = @split(property.response, steps)

@@ -189,7 +189,9 @@ pub fn judge(
   }
 
   // Every trigger is inside the trace, so counting up to its end counts them all.
-  prove triggers.value.end() <= finder.recorded.cycle_count
+  spec cycle_count = finder.recorded.cycle_count
+  prove triggers.value.end() <= cycle_count
+  proof plain.count_on(triggers.value, window, triggers.value.end(), cycle_count, cycle_count)
 
   Verdict {
     property,
