@@ -11,7 +11,6 @@ fn overlap(first: CycleSet, second: CycleSet) -> CycleSet {
   var common = CycleSet(), i = 0, j = 0
   spec var from = 0
   while first.spans.get(i) is some(one) and second.spans.get(j) is some(other) {
-    invariant 0 <= i and 0 <= j and common.end() <= from
     invariant every cycle: Int {
       common.has(cycle) == (cycle < from and first.has(cycle) and second.has(cycle))
     }

@@ -37,10 +37,6 @@ fn joined(first: Summary, second: Summary) -> Summary {
     if first.is_true_of(window) and second.is_true_of(window) and first.end == second.start {
       result.is_true_of(window)
     }
-  } by {
-    if first.is_true_of(window) and second.is_true_of(window) and first.end == second.start {
-      range_list_join(first.start, first.end, second.end)
-    }
   }
 
   Summary {
@@ -58,9 +54,7 @@ fn next_summary(window: Window, start: Cycle) -> Summary? {
   claim if result is some(summary) { summary.start == start and summary.is_true_of(window) }
 
   (span, fate) = try settling.next(window, start)
-  prove every t in start..span.end { window.gives(:cancelled, t) == (fate is :cancelled) } by {
-    prove window.cancels.has(max(t, span.start)) == (fate is :cancelled)
-  }
+  prove every t in start..span.end { window.gives(:cancelled, t) == (fate is :cancelled) }
 
   proof range_list_join(start, span.start, span.end)
   summary = Summary { start, end: span.end, longest_wait: span.start - start }
@@ -81,7 +75,6 @@ fn shortest_summaries(window: Window) -> List<Summary> {
 
   var summaries = List<Summary>(), current = Summary { start: 0, end: 0 }, span_count = 0
   while next_summary(window, current.end) is some(next) {
-    invariant is_level(summaries, window) and current.is_true_of(window)
     invariant if summaries.last() is some(last) { last.end == current.start }
 
     if span_count == spans_per_summary {
@@ -121,7 +114,6 @@ pub fn Digest.new(window: Window) -> Digest {
   var levels = List<List<Summary>>(), level = shortest_summaries(endless)
   while level.size > 1 {
     invariant is_level(level, endless)
-    invariant every done in levels { is_level(done, endless) }
 
     above = paired(level)
     levels.push(level)

@@ -97,7 +97,6 @@ pub fn unanswered(triggers: CycleSet, window: Window) -> Unanswered {
   for t in 0..triggers.end() {
     // Every cycle before t has been judged by the rules, and no other.
     invariant cancelled_count == cancelled_before(triggers, window, t)
-    invariant failed.end() <= t
     invariant every earlier: Int {
       failed.has(earlier)
         == (earlier < t and triggers.has(earlier) and window.gives(:failed, earlier))

@@ -227,8 +227,6 @@ pub fn Verdict.failure_count(self) -> Int {
   claim (result > 0) == @is_violated()
   claim every recorded: Trace {
     if @is_true_of(recorded) { result == failures_in(recorded, @property, @range) }
-  } by {
-    prove if @is_true_of(recorded) { @failed.end() <= recorded.cycle_count }
   }
 
   @failed.count()
