@@ -25,7 +25,8 @@ fn overlap(first: CycleSet, second: CycleSet) -> CycleSet {
     end = min(one.end, other.end)
     if start < end {
       common.add(start, end)
-      if one.end == end { i += 1 } else { j += 1 }
+      if one.end == end { i += 1 }
+      if other.end == end { j += 1 }
     } else if one.end == end {
       i = first.position_from(start)
     } else {
@@ -178,6 +179,22 @@ pub fn Union.clipped(take self, span: Span) -> Union {
   @within(kept)
 }
 
+// Returns the cycles that are in both unions. If they're masks of the same set, so is the result.
+fn common_to(quieter: Union, busier: Union) -> Union {
+  claim every cycle: Int {
+    result.has(cycle) == (quieter.has(cycle) and busier.has(cycle))
+  }
+
+  if quieter.parts is [one]
+      and one.mask is some(mask)
+      and busier.parts is [other]
+      and other.set == one.set {
+    return busier.within(mask.value)
+  }
+
+  busier.within(quieter.merged().value)
+}
+
 spec fn all_have(unions: [Union], cycle: Int) -> Bool {
   every union in unions { union.has(cycle) }
 }
@@ -200,7 +217,7 @@ pub fn intersection(take unions: List<Union>) -> Union {
 
     first = pending.pop(is_quieter) else panic("there's always a union left")
     second = pending.pop(is_quieter) else return first
-    pending.push(second.within(first.merged().value), is_quieter)
+    pending.push(common_to(first, second), is_quieter)
   }
 }
 

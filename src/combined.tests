@@ -3,7 +3,7 @@ import ./waves { wave, wave_of_bits }
 
 fn union_of(sets: [CycleSet]) -> Union { Union { parts: sets.map(set => Part.of(Frozen.of(set))) } }
 
-fn common_to(sets: [CycleSet]) -> CycleSet {
+fn intersection_of(sets: [CycleSet]) -> CycleSet {
   intersection(sets.map(set => Union.of(set))).merged().value
 }
 
@@ -13,7 +13,7 @@ test "every three sets of five cycles combine as their bits do" {
     for b in 0..32 {
       for c in 0..32 {
         sets: List<CycleSet> = [waves[a], waves[b], waves[c]]
-        expect common_to(sets) == waves[a & b & c]
+        expect intersection_of(sets) == waves[a & b & c]
         expect union_of(sets).merged().value == waves[a | b | c]
         expect union_of(sets).prepared_for(1).merged().value == waves[a | b | c]
       }
@@ -43,7 +43,7 @@ test "the longest sets are combined at once" {
   var early = CycleSet(), late = CycleSet()
   early.add(0, max_cycles - 1)
   late.add(1, max_cycles)
-  expect common_to([late, early]).spans == [Span { start: 1, end: max_cycles - 1 }]
+  expect intersection_of([late, early]).spans == [Span { start: 1, end: max_cycles - 1 }]
   expect union_of([late, early]).merged().value.spans == [Span { start: 0, end: max_cycles }]
 }
 

@@ -57,6 +57,13 @@ table Phrase | runs: Str {
 
 type Phrases = List<Phrase> where 1 <= it.size <= 12
 
+test "two != terms of one signal are true together where both are" (phrases: Phrases) {
+  recorded = traces.parse("s {phrases.map(phrase => phrase.runs).join(" ")}")
+  var finder = Finder(recorded)
+  both = finder.cycles(properties.parse("s!=A && s!=C -> s within 0").trigger)
+  expect both.merged().value == cycles_where(recorded, properties.parse_term("s=B"))
+}
+
 test "a term that shares its base's cycles has the same ones as it has alone" (phrases: Phrases) {
   runs = phrases.map(phrase => phrase.runs).join(" ")
   term = each("s!=A", "s!=B", "s!=xz", "rose(s!=A)", "rose(s!=B)", "rose(s!=xz)")

@@ -59,7 +59,7 @@ if unknown > 1.5 * idle:
 
 for gap in GAPS:
     write_trace(gap, 100_000)
-    for term in TERMS:
+    for term in TERMS + ["addr!=a{0} && addr!=a999"]:
         forms = [place.replace("TERM", term) for place in PLACES]
         one, many = megabytes(forms, 1), megabytes(forms, 40)
         if many > 1.5 * one:
