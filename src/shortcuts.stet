@@ -52,8 +52,9 @@ pub fn Shortcuts.new(recorded: Trace) -> Shortcuts {
   Shortcuts { recorded, max_size: recorded.run_count() }
 }
 
-// Splits off the alternatives that have already cost about as much as this many steps. The rest are
-// left out of a digest, so that properties that differ only in quiet ones can share it.
+// Splits off the alternatives whose changes so far, at a summary's length of walking for each, come
+// to more than this many steps. The rest are left out of a digest, so that properties that differ
+// only in quiet ones can share it.
 fn Shortcuts.split(self, condition: Condition, steps: Int) -> (Condition, Condition) {
   claim if makes_sense(@recorded, condition) {
     makes_sense(@recorded, result.0) and makes_sense(@recorded, result.1)

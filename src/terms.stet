@@ -116,6 +116,7 @@ pub fn base_of(recorded: Trace, term: Term) -> Term? {
     return none
   }
 
+  // A missing signal is refused when the term is looked for by itself.
   signal = recorded.signal(term.test.signal) catch _ { return none }
   if signal.unknown_run_count <= few { return none }
 
