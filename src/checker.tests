@@ -73,6 +73,8 @@ test "a shortcut changes no verdict" (
   cancels: (Textures, Textures),
   bound: Bound,
 ) {
+  set_time_limit(120s)
+
   shared = Window {
     responses: either([:busy, :uneven, :sparse], responses.0),
     cancels: either([], cancels.0),
