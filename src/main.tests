@@ -1,20 +1,6 @@
-// These tests run the real main on a simulated machine.
+// The exit code. The other tests of the whole command are in command/, by topic.
 import server/scenarios { CommandResult, run_command, write_file }
-
-const bus = """
-  # The request at cycle 2 is granted late, and the one at cycle 8 never is.
-  req    0*2 1 0*5 1 0*7
-  gnt    0*7 1 0*8
-  state  IDLE*3 WAIT*4 RUN IDLE WAIT*7
-  """
-
-fn with_tool(scene: fn()) {
-  scenarios.run(main, autostart: false, files: [("bus", bus), ("bad", "a 1\nb 1*\n")], scene)
-}
-
-fn refused(message: Str) -> CommandResult {
-  CommandResult { exit_code: 2, stderr: "monitor: {message}\n" }
-}
+import ./command/machine { bus, refused, with_tool }
 
 test "the exit code is 0 if every property holds" with scenarios {
   with_tool(() => {
@@ -53,56 +39,6 @@ test "bad input is refused, with no report" with scenarios {
   })
 }
 
-test "each failed trigger has an entry, in order of trigger cycle" with scenarios {
-  with_tool(() => {
-    expect run_command("bus -C 0 -s state 'grant: req -> gnt within 4' 'gnt -> state=OFF within 9'")
-      == CommandResult {
-        exit_code: 1,
-        stdout: """
-          Checked 16 cycles.
-          FAIL  grant: req -> gnt within 4  (2 of 2 triggers failed)
-          FAIL  gnt -> state=OFF within 9  (1 of 1 trigger failed)
-
-          Trigger at cycle 2 failed at cycle 6: grant: req -> gnt within 4
-            The next response is at cycle 7, 1 cycle after the deadline.
-            cycle  req  gnt  state
-                2  1    0    IDLE   <- trigger
-              ...
-                6  0    0    WAIT   <- deadline
-
-          Trigger at cycle 7 failed at cycle 16: gnt -> state=OFF within 9
-            There's no response, but the trace ends at cycle 15, before the deadline.
-            cycle  gnt  state
-                7  1    RUN    <- trigger
-              ...
-
-          Trigger at cycle 8 failed at cycle 12: grant: req -> gnt within 4
-            There's no response in the rest of the trace.
-            cycle  req  gnt  state
-                8  1    0    IDLE   <- trigger
-              ...
-               12  0    0    WAIT   <- deadline
-
-          """,
-      }
-  })
-}
-
-test "properties can come from files, and those are listed first" with scenarios {
-  with_tool(() => {
-    write_file("promises", "# Arbiter.\nbusy: req -> state=WAIT within 1\n\ngnt -> req within 1\n")
-    expect run_command("bus 'req -> req within 0' -f promises") == CommandResult {
-      stdout: """
-        Checked 16 cycles.
-        PASS  busy: req -> state=WAIT within 1  (2 triggers)
-        PASS  gnt -> req within 1  (1 trigger)
-        PASS  req -> req within 0  (2 triggers)
-
-        """,
-    }
-  })
-}
-
 test "a file of properties that's malformed or empty is refused" with scenarios {
   with_tool(() => {
     write_file("promises", "gnt -> req within 1\nreq -> gnt\n")
@@ -135,71 +71,12 @@ test "one violated property makes the exit code 1, wherever it comes" with scena
   })
 }
 
-test "every file's properties are checked, in the order of the files" with scenarios {
-  with_tool(() => {
-    write_file("c", "first: req -> gnt within 5\n")
-    write_file("b", "second: gnt -> req within 1\n")
-    write_file("a", "third: gnt -> req within 2\n")
-    checked = run_command("bus -f c --file b -f a")
-    expect checked.exit_code == 1
-    expect checked.stdout.lines()[1..5] == [
-      "FAIL  first: req -> gnt within 5  (1 of 2 triggers failed)",
-      "PASS  second: gnt -> req within 1  (1 trigger)",
-      "PASS  third: gnt -> req within 2  (1 trigger)",
-      "",
-    ]
-  })
-}
-
 test "one missing file or signal among good ones is refused" with scenarios {
   with_tool(() => {
     write_file("good", "gnt -> req within 1\n")
     expect run_command("bus -f good -f gone -f good") == refused("gone: no such file or folder")
     expect run_command("bus -f good -s req -s state -s ack")
       == refused("--show: the trace has no signal named \"ack\"")
-  })
-}
-
-test "by default, an entry has two cycles of context, for every signal shown" with scenarios {
-  with_tool(() => {
-    expect run_command("bus 'state=RUN -> state=OFF within 6' --show req -s gnt") == CommandResult {
-      exit_code: 1,
-      stdout: """
-        Checked 16 cycles.
-        FAIL  state=RUN -> state=OFF within 6  (1 of 1 trigger failed)
-
-        Trigger at cycle 7 failed at cycle 13: state=RUN -> state=OFF within 6
-          There's no response in the rest of the trace.
-          cycle  state  req  gnt
-              5  WAIT   0    0
-              6  WAIT   0    0
-              7  RUN    0    1    <- trigger
-              8  IDLE   1    0
-              9  WAIT   0    0
-            ...
-             11  WAIT   0    0
-             12  WAIT   0    0
-             13  WAIT   0    0    <- deadline
-             14  WAIT   0    0
-             15  WAIT   0    0
-
-        """,
-    }
-  })
-}
-
-test "a large count has commas, and a cycle number has none" with scenarios {
-  with_tool(() => {
-    write_file("long", "req 1*1999999 0\ngnt 1*1998998 0*1001 1\n")
-    checked = run_command("long 'req -> gnt within 0' 'gnt -> req within 0' -C 0")
-    expect checked.stdout.lines()[..6] == [
-      "Checked 2,000,000 cycles.",
-      "FAIL  req -> gnt within 0  (1,001 of 1,999,999 triggers failed)",
-      "FAIL  gnt -> req within 0  (1 of 1,998,999 triggers failed)",
-      "",
-      "Trigger at cycle 1998998 failed at cycle 1998998: req -> gnt within 0",
-      "  The next response is at cycle 1999999, 1,001 cycles after the deadline.",
-    ]
   })
 }
 
@@ -286,30 +163,6 @@ test "bad input is still refused with --must-trigger, which takes no value" with
       == refused("'ack -> gnt within 1': the trace has no signal named \"ack\"")
     expect run_command("bus --must-trigger=no 'state=OFF -> gnt within 1'")
       == refused("--must-trigger doesn't take a value (see --help)")
-  })
-}
-
-test "the help describes --must-trigger" with scenarios {
-  with_tool(() => {
-    help = run_command("--help").stdout.words().list().join(" ")
-    expect help.contains(
-      "--must-trigger fail any property whose trigger is true in no cycle, or is always cancelled"
-    )
-  })
-}
-
-test "the help describes every form of a property, and warns about rose" with scenarios {
-  part = each(
-    "within N [unless CONDITION]",
-    "&& binds tighter",
-    "SIGNAL!=VALUE",
-    "rose(TEST)",
-    "fell(TEST)",
-    "A value is unknown when every character of it is x, X, z or Z",
-    "rose(req) sees back-to-back requests as one if req never drops",
-  )
-  with_tool(() => {
-    expect run_command("--help").stdout.words().list().join(" ").contains(part)
   })
 }
 
@@ -816,26 +669,6 @@ test "--from and --to take a whole number from 0 to 10^18" with scenarios {
   })
 }
 
-test "the help describes --from and --to" with scenarios {
-  part = each(
-    "--from A check only the triggers at cycle A or later",
-    "--to B check only the triggers at cycle B or earlier",
-    "a response after --to counts",
-  )
-  with_tool(() => {
-    expect run_command("--help").stdout.words().list().join(" ").contains(part)
-  })
-}
-
-test "the help says that only --file and --show can be repeated" with scenarios {
-  with_tool(() => {
-    help = run_command("--help")
-    expect (help.exit_code, help.stderr) == (0, "")
-    repeatable = help.stdout.lines().filter(line => line.contains("can be repeated"))
-    expect repeatable.map(line => line.trim()[..2]) == ["-f", "-s"]
-  })
-}
-
 test "a response or a reset after --to still settles a trigger in the range" with scenarios {
   with_tool(() => {
     write_file("t", "req 0 1 0*3\ngnt 0*3 1 0\nrst 0*2 1 0*2\n")
@@ -1004,13 +837,6 @@ test "no command gets a verdict while a --from or --to that it gave is ignored" 
         expect checked.stdout.lines()[0].contains("{end.name} cycle {min(cycle, 5)}")
       }
     }
-  })
-}
-
-test "the other options can still be repeated" with scenarios {
-  with_tool(() => {
-    expect run_command("bus 'req -> gnt within 4' -C 3 --must-trigger -C 0 --must-trigger")
-      == run_command("bus 'req -> gnt within 4' -C 0")
   })
 }
 
