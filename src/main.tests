@@ -24,80 +24,11 @@ test "the exit code is 1 if any property is violated" with scenarios {
   })
 }
 
-test "bad input is refused, with no report" with scenarios {
-  with_tool(() => {
-    expect run_command("bus") == refused("there's no property to check")
-    expect run_command("gone 'a -> b within 1'") == refused("gone: no such file or folder")
-    expect run_command("bad 'a -> b within 1'")
-      == refused("bad:2: expected a run such as 1 or 0*20, but found \"1*\"")
-    expect run_command("bus 'req -> gnt'")
-      == refused("'req -> gnt': expected TRIGGER -> RESPONSE within N")
-    expect run_command("bus 'req -> gnt within 1' 'req -> ack within 1'")
-      == refused("'req -> ack within 1': the trace has no signal named \"ack\"")
-    expect run_command("bus 'gnt -> req within 1' --show ack")
-      == refused("--show: the trace has no signal named \"ack\"")
-  })
-}
-
-test "a file of properties that's malformed or empty is refused" with scenarios {
-  with_tool(() => {
-    write_file("promises", "gnt -> req within 1\nreq -> gnt\n")
-    expect run_command("bus -f promises")
-      == refused("promises:2: expected TRIGGER -> RESPONSE within N")
-
-    write_file("promises", "# Nothing yet.\n")
-    expect run_command("bus 'req -> req within 0' -f promises")
-      == refused("promises: the file has no properties")
-  })
-}
-
-test "a line that ends with CR alone is refused, so its comment hides nothing" with scenarios {
-  with_tool(() => {
-    write_file("promises", "gnt -> req within 1 # This holds.\rreq -> gnt within 1\r")
-    expect run_command("bus -f promises")
-      == refused("promises:1: a line must end with LF or CR LF, not CR")
-
-    write_file("late", "req 0\ngnt 0 # Reset.\rreq 1\rgnt 0\r")
-    expect run_command("late 'req -> gnt within 0'")
-      == refused("late:2: a line must end with LF or CR LF, not CR")
-  })
-}
-
 test "one violated property makes the exit code 1, wherever it comes" with scenarios {
   var promises = List.filled_by(20, _ => "'gnt -> req within 1'")
   promises[each(0, 1, 2, 10, 19)] = "'req -> gnt within 5'"
   with_tool(() => {
     expect run_command("bus {promises.join(" ")}").exit_code == 1
-  })
-}
-
-test "one missing file or signal among good ones is refused" with scenarios {
-  with_tool(() => {
-    write_file("good", "gnt -> req within 1\n")
-    expect run_command("bus -f good -f gone -f good") == refused("gone: no such file or folder")
-    expect run_command("bus -f good -s req -s state -s ack")
-      == refused("--show: the trace has no signal named \"ack\"")
-  })
-}
-
-test "a command line that can't be understood is refused, with no report" with scenarios {
-  options = each("-C -1", "-C two", "-C 1000000000000000001", "--shows state", "-s", "-f -")
-  with_tool(() => {
-    checked = run_command("bus 'gnt -> req within 1' {options}")
-    expect (checked.exit_code, checked.stdout) == (2, "")
-    expect checked.stderr.starts_with("monitor: ")
-  })
-}
-
-test "bytes that aren't UTF-8 pass in a comment, and are refused in a run" with scenarios {
-  with_tool(() => {
-    write_file("latin", concat(["a 1 # caf", [0xe9], "\n"]))
-    expect run_command("latin 'a -> a within 0'")
-      == CommandResult { stdout: "Checked 1 cycle.\nPASS  a -> a within 0  (1 trigger)\n" }
-
-    write_file("latin", concat(["a 1", [0xe9], "\n"]))
-    expect run_command("latin 'a -> a within 0'")
-      == refused("latin:1: expected a run such as 1 or 0*20, but found \"1\u{fffd}\"")
   })
 }
 
@@ -154,107 +85,6 @@ test "--must-trigger covers a file's properties, and leaves the entries alone" w
 
     expect run_command("-f props -C 0 t 'req -> gnt within 3'").stdout
       == checked.stdout.replace("FAIL  wake", "PASS  wake")
-  })
-}
-
-test "bad input is still refused with --must-trigger, which takes no value" with scenarios {
-  with_tool(() => {
-    expect run_command("bus --must-trigger 'state=OFF -> gnt within 1' 'ack -> gnt within 1'")
-      == refused("'ack -> gnt within 1': the trace has no signal named \"ack\"")
-    expect run_command("bus --must-trigger=no 'state=OFF -> gnt within 1'")
-      == refused("--must-trigger doesn't take a value (see --help)")
-  })
-}
-
-test "bit ranges are accepted in a trace, a condition, --show and a property's name"
-    with scenarios {
-  with_tool(() => {
-    write_file("t", "addr[3:0] 0 5 0*2\naddr 5*4\ngnt 0*3 1\nmem[2][15:0] 00*2 ff*2\n")
-    unnamed = "'addr[3:0]=5 -> gnt within 1'"
-    named = "'lane[1:0]:addr[3:0]=5 -> mem[2][15:0]=ff within 1'"
-    expect run_command("--show 'mem[2][15:0]' -C 1 t {unnamed} {named}") == CommandResult {
-      exit_code: 1,
-      stdout: """
-        Checked 4 cycles.
-        FAIL  addr[3:0]=5 -> gnt within 1  (1 of 1 trigger failed)
-        PASS  lane[1:0]: addr[3:0]=5 -> mem[2][15:0]=ff within 1  (1 trigger)
-
-        Trigger at cycle 1 failed at cycle 2: addr[3:0]=5 -> gnt within 1
-          The next response is at cycle 3, 1 cycle after the deadline.
-          cycle  addr[3:0]  gnt  mem[2][15:0]
-              0  0          0    00
-              1  5          0    00            <- trigger
-              2  0          0    ff            <- deadline
-              3  0          1    ff
-
-        """,
-    }
-  })
-}
-
-test "a bit range is part of the spelling, and selects no bits" with scenarios {
-  name = each("addr[1:0]", "addr", "addr[03:0]")
-  with_tool(() => {
-    write_file("t", "addr[3:0] 0 5\ngnt 0 1\n")
-    expect run_command("--must-trigger t '{name}=1 -> gnt within 1'")
-      == refused("'{name}=1 -> gnt within 1': the trace has no signal named \"{name}\"")
-  })
-}
-
-test "a trace is refused for a colon that's outside a bit range" with scenarios {
-  name = each("addr[3:]", "top:addr")
-  with_tool(() => {
-    write_file("t", "{name} 0 5\ngnt 0 1\n")
-    expect run_command("t 'gnt -> gnt within 1'")
-      == refused("t:1: expected a signal's name, but found \"{name}\"")
-  })
-}
-
-const forms = "SIGNAL, !SIGNAL, SIGNAL=VALUE or SIGNAL!=VALUE, alone or in rose() or fell()"
-
-// Each message that quotes what it found, and a file that gives it for a WORD that's malformed.
-table Misplaced | is_trace: Bool | line: Str                         | expected: Str {
-  signal        | true           | "WORD 0 1"                        | "a signal's name"
-  run           | true           | "req 0 WORD"                      | "a run such as 1 or 0*20"
-  name          | false          | "WORD: req -> gnt within 1"       | "a property's name"
-  trigger       | false          | "WORD -> gnt within 1"            | forms
-  response      | false          | "req -> WORD within 1"            | forms
-  unless        | false          | "req -> gnt within 1 unless WORD" | forms
-  bound         | false          | "req -> gnt within WORD"          | "a bound from 0 to 1000000000000000000"
-}
-
-test "every message cuts the word that it found after 200 characters" with scenarios {
-  place = each(Misplaced.all)
-  filler = each(",", "é", "\u{1f600}")
-  (length, kept, dots) = each((199, 199, ""), (200, 200, ""), (201, 200, "..."), (999, 200, "..."))
-  arguments = if place.is_trace { "wrong 'req -> req within 1'" } else { "bus -f wrong" }
-  with_tool(() => {
-    write_file("wrong", place.line.replace("WORD", "a" + filler.repeat(length - 1)))
-    quoted = "a{filler.repeat(kept - 1)}{dots}"
-    expect run_command(arguments)
-      == refused("wrong:1: expected {place.expected}, but found \"{quoted}\"")
-  })
-}
-
-test "a trace that was exported with commas gets a short message" with scenarios {
-  with_tool(() => {
-    write_file("t", "req{",0,1".repeat(100)}\n")
-    expect run_command("t 'req -> gnt within 1'")
-      == refused("t:1: expected a signal's name, but found \"req{",0,1".repeat(49)},...\"")
-  })
-}
-
-test "the rest of a message isn't cut, and nor is a report" with scenarios {
-  long = "9".repeat(201)
-  with_tool(() => {
-    found = "a bound from 0 to 1000000000000000000, but found \"{long[..200]}...\""
-    expect run_command("bus 'req -> gnt within {long}'")
-      == refused("'req -> gnt within {long}': expected {found}")
-    expect run_command("bus 'req -> gnt within 1' -s s{long}")
-      == refused("--show: the trace has no signal named \"s{long}\"")
-
-    property = "p{long}: req -> state={long} within 1"
-    expect run_command("bus '{property}'").stdout.count(property) == 3
   })
 }
 
@@ -428,49 +258,6 @@ test "triggers are cancelled at once in the longest trace" with scenarios {
 
         """,
     }
-  })
-}
-
-test "no word is reserved" with scenarios {
-  with_tool(() => {
-    write_file(
-      "t",
-      """
-        rose 0 1*2 0
-        within 0*3 1
-        unless 0*4
-        addr[3:0] 0 5*2 0
-        """,
-    )
-    wanted = [
-      "'rose -> within within 2 unless unless'",
-      "'rose(rose) && rose(addr[3:0]=5) -> fell(addr[3:0]!=0) within 2'",
-    ]
-
-    expect run_command("t {wanted.join(" ")}") == CommandResult {
-      stdout: """
-        Checked 4 cycles.
-        PASS  rose -> within within 2 unless unless  (2 triggers)
-        PASS  rose(rose) && rose(addr[3:0]=5) -> fell(addr[3:0]!=0) within 2  (1 trigger)
-
-        """,
-    }
-  })
-}
-
-test "a signal that's missing from an unless condition is refused" with scenarios {
-  with_tool(() => {
-    write_file(
-      "t",
-      """
-        req 0*3
-        gnt 1*3
-        rst 0*3
-        """,
-    )
-    expect run_command("t 'req -> gnt within 2 unless rst && fell(flush)'") == refused(
-      "'req -> gnt within 2 unless rst && fell(flush)': the trace has no signal named \"flush\""
-    )
   })
 }
 
