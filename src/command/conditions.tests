@@ -188,3 +188,56 @@ test "held requests are judged against a busy grant and a busy reset" with scena
     }
   })
 }
+
+test "held requests that share a busy grant all see the one gap in it" with scenarios {
+  with_tool(() => {
+    write_file(
+      "t",
+      """
+        req0 1*1205
+        req1 0*50 1*1100 0*55
+        err 0*602 1 0*602
+        gnt {"0 1 ".repeat(300)}0*4 1{" 0 1".repeat(300)}
+        rst {"0*9 1 ".repeat(120)}0*5
+        """,
+    )
+    wanted = [
+      "'req0 -> gnt within 4'",
+      "'req1 -> gnt within 4'",
+      "'req0 -> gnt within 3'",
+      "'req1 -> gnt || err within 2'",
+      "'req0 -> gnt within 4 unless rst'",
+      "'req1 -> gnt within 8 unless rst'",
+      "'req1 -> gnt within 3 unless rst'",
+    ]
+
+    expect run_command("-C 0 t {wanted.join(" ")}") == CommandResult {
+      exit_code: 1,
+      stdout: """
+        Checked 1,205 cycles.
+        PASS  req0 -> gnt within 4  (1,205 triggers)
+        PASS  req1 -> gnt within 4  (1,100 triggers)
+        FAIL  req0 -> gnt within 3  (1 of 1,205 triggers failed)
+        PASS  req1 -> gnt || err within 2  (1,100 triggers)
+        PASS  req0 -> gnt within 4 unless rst  (1,205 triggers, 180 cancelled)
+        PASS  req1 -> gnt within 8 unless rst  (1,100 triggers, 165 cancelled)
+        FAIL  req1 -> gnt within 3 unless rst  (1 of 1,100 triggers failed, 165 cancelled)
+
+        Trigger at cycle 600 failed at cycle 603: req0 -> gnt within 3
+          The next response is at cycle 604, 1 cycle after the deadline.
+          cycle  req0  gnt
+            600  1     0    <- trigger
+            ...
+            603  1     0    <- deadline
+
+        Trigger at cycle 600 failed at cycle 603: req1 -> gnt within 3 unless rst
+          The next response is at cycle 604, 1 cycle after the deadline.
+          cycle  req1  gnt  rst
+            600  1     0    0    <- trigger
+            ...
+            603  1     0    0    <- deadline
+
+        """,
+    }
+  })
+}

@@ -99,3 +99,20 @@ test "a reset of the wrong polarity is enough to exit with 1, but only with --mu
     }
   })
 }
+
+test "--must-trigger doesn't notice an unknown in a trigger, or a misspelling after !="
+    with scenarios {
+  with_tool(() => {
+    write_file("t", "req 1 0 1 0\ngnt 1 0*3\nmode ON*2 x*2\nstate IDLE*4\n")
+    wanted = ["'req && mode!=OFF -> gnt within 1'", "'req -> state!=IDEL within 1'"]
+
+    expect run_command("--must-trigger t {wanted.join(" ")}") == CommandResult {
+      stdout: """
+        Checked 4 cycles.
+        PASS  req && mode!=OFF -> gnt within 1  (1 trigger)
+        PASS  req -> state!=IDEL within 1  (2 triggers)
+
+        """,
+    }
+  })
+}

@@ -162,6 +162,39 @@ test "an edge at --from goes by the cycle before it" with scenarios {
   })
 }
 
+test "an edge in the range is a trigger, and is judged by the cycles after the range"
+    with scenarios {
+  with_tool(() => {
+    write_file("t", "req 0 1*2 0 1*3 0*3\ngnt 0*7 1 0*2\nrst 0*5 1 0*4\n")
+    wanted = [
+      "'rose(req) -> gnt within 3'",
+      "'rose(req) -> gnt within 1 unless rst'",
+      "'fell(req) -> gnt within 3'",
+    ]
+
+    expect run_command("--from 2 --to 4 -C 1 t {wanted.join(" ")}") == CommandResult {
+      exit_code: 1,
+      stdout: """
+        Checked 3 of 10 cycles, from cycle 2 to cycle 4.
+        PASS  rose(req) -> gnt within 3  (1 trigger)
+        PASS  rose(req) -> gnt within 1 unless rst  (1 trigger, 1 cancelled)
+        FAIL  fell(req) -> gnt within 3  (1 of 1 trigger failed)
+
+        Trigger at cycle 3 failed at cycle 6: fell(req) -> gnt within 3
+          The next response is at cycle 7, 1 cycle after the deadline.
+          cycle  req  gnt
+              2  1    0
+              3  0    0    <- trigger
+              4  1    0
+              5  1    0
+              6  1    0    <- deadline
+              7  0    1
+
+        """,
+    }
+  })
+}
+
 test "an entry is the same with a range, though it shows cycles outside it" with scenarios {
   with_tool(() => {
     whole = run_command("bus 'req -> gnt within 4'").stdout.split_text("\nTrigger").list()
@@ -175,6 +208,14 @@ test "a bus is refused as a bit, even if it only shows that outside the range" w
   with_tool(() => {
     expect run_command("{each("--to 1", "--from 3")} - '{property}'", input: "a 0 1 2 1 0")
       == refused("'{property}': a is 2 at cycle 2, so it isn't a bit: write a=VALUE")
+  })
+}
+
+test "a wide unknown outside the range shows that a signal isn't a bit" with scenarios {
+  with_tool(() => {
+    write_file("t", "req 1 0*3\ngnt 1 0 xx 0\n")
+    expect run_command("--to 1 t 'req -> gnt within 1'")
+      == refused("'req -> gnt within 1': gnt is xx at cycle 2, so it isn't a bit: write gnt=VALUE")
   })
 }
 

@@ -45,6 +45,14 @@ test "one missing file or signal among good ones is refused" with scenarios {
   })
 }
 
+test "a missing --show signal is refused, even if there's no entry to show it in" with scenarios {
+  with_tool(() => {
+    write_file("t", "req 1 0\ngnt 0 1\n")
+    expect run_command("-s state t 'req -> gnt within 1'")
+      == refused("--show: the trace has no signal named \"state\"")
+  })
+}
+
 test "a file of properties that's malformed or empty is refused" with scenarios {
   with_tool(() => {
     write_file("promises", "gnt -> req within 1\nreq -> gnt\n")
@@ -54,6 +62,13 @@ test "a file of properties that's malformed or empty is refused" with scenarios 
     write_file("promises", "# Nothing yet.\n")
     expect run_command("bus 'req -> req within 0' -f promises")
       == refused("promises: the file has no properties")
+  })
+}
+
+test "a trace whose signals have different lengths is refused" with scenarios {
+  with_tool(() => {
+    write_file("t", "req 0 1 0*4\ngnt 0*2 1\n")
+    expect run_command("t 'req -> gnt within 1'") == refused("t: gnt has 3 cycles, but req has 6")
   })
 }
 

@@ -68,6 +68,43 @@ test "every file's properties are checked, in the order of the files" with scena
   })
 }
 
+test "entries in one cycle are in the order of the files, and then of the command line"
+    with scenarios {
+  with_tool(() => {
+    write_file("b.props", "first: req -> ack within 1\r\n")
+    write_file("a.props", "# Arbiter.\n\nsecond: req -> gnt within 0 # at once")
+    blocks = "# Block one.\r\nreq 0 1\r\ngnt 0*2\r\nack 0*2\r\n\r\n"
+      + "req 0*2 # Block two.\r\ngnt 1 0\r\nack 0 1\r\n"
+    arguments = "-C 5 -f b.props --file a.props -C 0 - 'third: req -> !req within 0'"
+    expect run_command(arguments, input: blocks) == CommandResult {
+      exit_code: 1,
+      stdout: """
+        Checked 4 cycles.
+        FAIL  first: req -> ack within 1  (1 of 1 trigger failed)
+        FAIL  second: req -> gnt within 0  (1 of 1 trigger failed)
+        FAIL  third: req -> !req within 0  (1 of 1 trigger failed)
+
+        Trigger at cycle 1 failed at cycle 2: first: req -> ack within 1
+          The next response is at cycle 3, 1 cycle after the deadline.
+          cycle  req  ack
+              1  1    0    <- trigger
+              2  0    0    <- deadline
+
+        Trigger at cycle 1 failed at cycle 1: second: req -> gnt within 0
+          The next response is at cycle 2, 1 cycle after the deadline.
+          cycle  req  gnt
+              1  1    0    <- trigger and deadline
+
+        Trigger at cycle 1 failed at cycle 1: third: req -> !req within 0
+          The next response is at cycle 2, 1 cycle after the deadline.
+          cycle  req
+              1  1    <- trigger and deadline
+
+        """,
+    }
+  })
+}
+
 test "by default, an entry has two cycles of context, for every signal shown" with scenarios {
   with_tool(() => {
     expect run_command("bus 'state=RUN -> state=OFF within 6' --show req -s gnt") == CommandResult {

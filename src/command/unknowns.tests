@@ -176,3 +176,45 @@ test "a bus that's unknown between transfers only moves on to a known value" wit
     }
   })
 }
+
+test "a bus that's often unknown is judged by !=, alone, in && and in rose" with scenarios {
+  with_tool(() => {
+    write_file("t", "addr {"B x C zz ".repeat(20)}{"A x ".repeat(3)}{"B x C x ".repeat(20)}")
+    wanted = [
+      "'addr=A -> addr!=A within 4'",
+      "'addr!=A && addr!=B -> addr=B within 7'",
+      "'rose(addr!=A) -> fell(addr=x) || addr=zz within 2 unless addr=A'",
+    ]
+
+    expect run_command("-C 0 --from 10 t {wanted.join(" ")}") == CommandResult {
+      exit_code: 1,
+      stdout: """
+        Checked 156 of 166 cycles, from cycle 10 to cycle 165.
+        FAIL  addr=A -> addr!=A within 4  (1 of 3 triggers failed)
+        FAIL  addr!=A && addr!=B -> addr=B within 7  (2 of 38 triggers failed)
+        PASS  rose(addr!=A) -> fell(addr=x) || addr=zz within 2 unless addr=A  (75 triggers)
+
+        Trigger at cycle 78 failed at cycle 85: addr!=A && addr!=B -> addr=B within 7
+          The next response is at cycle 86, 1 cycle after the deadline.
+          cycle  addr
+             78  C     <- trigger
+            ...
+             85  x     <- deadline
+
+        Trigger at cycle 80 failed at cycle 84: addr=A -> addr!=A within 4
+          The next response is at cycle 86, 2 cycles after the deadline.
+          cycle  addr
+             80  A     <- trigger
+            ...
+             84  A     <- deadline
+
+        Trigger at cycle 164 failed at cycle 171: addr!=A && addr!=B -> addr=B within 7
+          There's no response, but the trace ends at cycle 165, before the deadline.
+          cycle  addr
+            164  C     <- trigger
+            ...
+
+        """,
+    }
+  })
+}
