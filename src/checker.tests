@@ -1,13 +1,12 @@
-import ./combined { Union }
 import ./cycles { Span, max_cycles }
-import ./waves { wave, wave_of_bits }
+import ./waves { wave, wave_between, wave_of_bits, window_of }
 
 test "every trace of six cycles gets the same verdicts as it does one cycle at a time" {
   waves = List.filled_by(64, bits => wave_of_bits(bits))
   for triggers in waves {
     for responses in waves {
       for bound in 0..=6 {
-        window = Window { responses: Union.of(responses), cancels: Union { parts: [] }, bound }
+        window = window_of([responses], [], bound)
         expect unanswered(triggers, window) == plain.unanswered(triggers, window)
       }
     }
@@ -19,7 +18,7 @@ test "so does every trace of five cycles with a condition that cancels" {
   for responses in waves {
     for cancels in waves {
       for bound in 0..=4 {
-        window = Window { responses: Union.of(responses), cancels: Union.of(cancels), bound }
+        window = window_of([responses], [cancels], bound)
         for triggers in waves {
           expect unanswered(triggers, window) == plain.unanswered(triggers, window)
         }
@@ -28,21 +27,17 @@ test "so does every trace of five cycles with a condition that cancels" {
   }
 }
 
-fn judged(triggers: CycleSet, responses: CycleSet, cancels: CycleSet, bound: Cycle) -> Unanswered {
-  unanswered(triggers, Window { responses: Union.of(responses), cancels: Union.of(cancels), bound })
-}
-
 test "the longest trace is judged at once, whatever the bound" {
-  var always = CycleSet(), last = CycleSet()
-  always.add(0, max_cycles)
-  last.add(max_cycles - 1, max_cycles)
+  always = wave_between(0, max_cycles)
+  last = wave_between(max_cycles - 1, max_cycles)
   empty = CycleSet()
 
-  expect judged(always, last, empty, 8).failed.spans == [Span { start: 0, end: max_cycles - 9 }]
-  expect judged(always, last, empty, max_cycles).failed.count() == 0
-  expect judged(always, empty, empty, max_cycles).failed == always
-  expect judged(always, empty, last, 8).cancelled_count == 9
-  expect judged(always, last, last, max_cycles)
+  expect unanswered(always, window_of([last], [empty], 8)).failed.spans
+    == [Span { start: 0, end: max_cycles - 9 }]
+  expect unanswered(always, window_of([last], [empty], max_cycles)).failed.count() == 0
+  expect unanswered(always, window_of([empty], [empty], max_cycles)).failed == always
+  expect unanswered(always, window_of([empty], [last], 8)).cancelled_count == 9
+  expect unanswered(always, window_of([last], [last], max_cycles))
     == Unanswered { cancelled_count: max_cycles, failed: empty }
 }
 
@@ -63,10 +58,6 @@ fn drawn(textures: [Texture]) -> CycleSet {
   wave(textures.map(texture => texture.picture.repeat(texture.times)).join(""))
 }
 
-fn either(first: Textures, second: Textures) -> Union {
-  Union { parts: Union.of(drawn(first)).parts + Union.of(drawn(second)).parts }
-}
-
 test "a shortcut changes no verdict" (
   triggers: Textures,
   responses: (Textures, Textures),
@@ -75,13 +66,10 @@ test "a shortcut changes no verdict" (
 ) {
   set_time_limit(120s)
 
-  shared = Window {
-    responses: either([:busy, :uneven, :sparse], responses.0),
-    cancels: either([], cancels.0),
-    bound,
-  }
-
-  own = Window { responses: either([], responses.1), cancels: either([], cancels.1), bound }
+  empty = CycleSet()
+  busy = drawn([:busy, :uneven, :sparse])
+  shared = window_of([busy, drawn(responses.0)], [empty, drawn(cancels.0)], bound)
+  own = window_of([empty, drawn(responses.1)], [empty, drawn(cancels.1)], bound)
   shortcut = Shortcut { digest: Frozen.of(Digest(shared)), own }
   window = shortcut.window()
   for held in [drawn(triggers), wave("#".repeat(999))] {

@@ -1,7 +1,5 @@
 import ./cycles { max_cycles }
-import ./waves { wave, wave_of_bits }
-
-fn union_of(sets: [CycleSet]) -> Union { Union { parts: sets.map(set => Part.of(Frozen.of(set))) } }
+import ./waves { union_of, wave, wave_between, wave_of_bits }
 
 fn intersection_of(sets: [CycleSet]) -> CycleSet {
   intersection(sets.map(set => Union.of(set))).merged().value
@@ -40,9 +38,8 @@ test "a union of no parts has no cycles" {
 }
 
 test "the longest sets are combined at once" {
-  var early = CycleSet(), late = CycleSet()
-  early.add(0, max_cycles - 1)
-  late.add(1, max_cycles)
+  early = wave_between(0, max_cycles - 1)
+  late = wave_between(1, max_cycles)
   expect intersection_of([late, early]).spans == [Span { start: 1, end: max_cycles - 1 }]
   expect union_of([late, early]).merged().value.spans == [Span { start: 0, end: max_cycles }]
 }
@@ -59,8 +56,7 @@ test "every set of six cycles is clipped to every span as its bits are" {
 }
 
 test "the longest set is clipped at once" {
-  var always = CycleSet()
-  always.add(0, max_cycles)
+  always = wave_between(0, max_cycles)
   inner = Span { start: 1, end: max_cycles - 1 }
   expect Union.of(always).clipped(inner).merged().value.spans == [inner]
 }

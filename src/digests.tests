@@ -1,13 +1,7 @@
-import ./combined { Union }
-import ./cycles { CycleSet }
-import ./waves { wave }
+import ./waves { wave, wave_between, window_of }
 
 fn digest_of(responses: Text, cancels: Text) -> Digest {
-  Digest(Window {
-    responses: Union.of(wave(responses)),
-    cancels: Union.of(wave(cancels)),
-    bound: 0,
-  })
+  Digest(window_of([wave(responses)], [wave(cancels)], 0))
 }
 
 test "a summary gives the longest wait, and counts what's cancelled" {
@@ -34,8 +28,6 @@ test "summaries start only every so many spans" {
 test "a digest can be of nothing, or of the longest trace" {
   expect digest_of("", "").longest(0, max_cycles, max_cycles) is none
 
-  var last = CycleSet()
-  last.add(max_cycles - 1, max_cycles)
-  digest = Digest(Window { responses: Union { parts: [] }, cancels: Union.of(last), bound: 0 })
+  digest = Digest(window_of([], [wave_between(max_cycles - 1, max_cycles)], 0))
   expect digest.longest(0, max_cycles, max_cycles)?.cancelled_count == max_cycles
 }

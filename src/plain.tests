@@ -1,11 +1,7 @@
-import ./waves { wave }
+import ./waves { wave, window_of }
 
 fn failed_triggers(triggers: CycleSet, responses: CycleSet, bound: Cycle) -> CycleSet {
-  unanswered(triggers, Window {
-    responses: Union.of(responses),
-    cancels: Union.of(CycleSet()),
-    bound,
-  }).failed
+  unanswered(triggers, window_of([responses], [CycleSet()], bound)).failed
 }
 
 test "the window includes both the trigger's cycle and the deadline" {
@@ -32,10 +28,7 @@ test "a trigger that's still waiting when the trace ends has had no response" {
 
 // The fate of a trigger at cycle 1, with a bound of 2.
 fn fate(responses: Text, cancels: Text) -> Fate {
-  fate_of(
-    Window { responses: Union.of(wave(responses)), cancels: Union.of(wave(cancels)), bound: 2 },
-    1,
-  )
+  fate_of(window_of([wave(responses)], [wave(cancels)], 2), 1)
 }
 
 test "whichever comes first decides, and a tie cancels" {

@@ -1,6 +1,9 @@
-// Helpers for tests that draw a signal as text, with a `#` for each cycle in which it's true.
-import ./cycles { CycleSet }
+// Helpers for tests that build sets of cycles, and unions and windows of them.
+import ./combined { Part, Union }
+import ./cycles { Cycle, CycleSet }
+import ./plain { Window }
 
+// The picture has a `#` for each cycle that's in the set.
 pub fn wave(picture: Text) -> CycleSet {
   var set = CycleSet()
   for cycle, mark in picture.bytes {
@@ -13,4 +16,20 @@ pub fn wave(picture: Text) -> CycleSet {
 // The lowest bit is cycle 0, and there are six cycles.
 pub fn wave_of_bits(bits: Int) -> CycleSet {
   wave(List.filled_by(6, cycle => if ((bits >> cycle) & 1) == 1 { "#" } else { "." }).join(""))
+}
+
+// For a set that's too long to draw.
+pub fn wave_between(start: Cycle, end: Cycle) -> CycleSet {
+  var set = CycleSet()
+  set.add(start, end)
+  set
+}
+
+// Each set is one part.
+pub fn union_of(sets: [CycleSet]) -> Union {
+  Union { parts: sets.map(set => Part.of(Frozen.of(set))) }
+}
+
+pub fn window_of(responses: [CycleSet], cancels: [CycleSet], bound: Cycle) -> Window {
+  Window { responses: union_of(responses), cancels: union_of(cancels), bound }
 }
