@@ -1,10 +1,9 @@
 #!/usr/bin/env python3
 # Checks that the number of properties doesn't multiply the memory that the built program, $PROGRAM,
 # takes for a busy bus. It starts in an empty folder.
-import os
-import subprocess
 import sys
-from pathlib import Path
+
+from measuring import measure
 
 # What comes after each address on the bus.
 GAPS = ["x", "zzzz", "idle", "done x"]
@@ -34,17 +33,7 @@ def write_trace(gap, transfers):
 
 # Returns the peak memory in MB, with each form of property for this many of the addresses.
 def megabytes(forms, addresses):
-    Path("properties").write_text(
-        "\n".join(form.format(n) for form in forms for n in range(addresses))
-    )
-    child = subprocess.Popen(
-        [os.environ["PROGRAM"], "trace", "-f", "properties"],
-        stdin=subprocess.DEVNULL,
-        stdout=subprocess.DEVNULL,
-    )
-    _, status, usage = os.wait4(child.pid, 0)
-    assert status == 0, (forms, status)
-    return usage.ru_maxrss // 1024
+    return measure([form.format(n) for form in forms for n in range(addresses)]).megabytes
 
 
 too_large = []

@@ -4,11 +4,10 @@
 # an empty folder.
 import itertools
 import math
-import os
-import resource
-import subprocess
 import sys
 from pathlib import Path
+
+from measuring import measure
 
 LARGE = {
     "properties with their own signals": 20_000,
@@ -22,7 +21,7 @@ LARGE = {
 }
 
 
-# Writes a trace and its properties, in which the sizes that aren't named are 1.
+# Writes a trace and returns its properties. The sizes that aren't named are 1.
 def write_input(large):
     size = {name: LARGE[name] if name in large else 1 for name in LARGE}
     trace, cycles = [], 0
@@ -55,25 +54,12 @@ def write_input(large):
     trace += [f"unused{i} {pulse}" for i in range(size["unused signals"])]
 
     Path("trace").write_text("\n".join(trace))
-    Path("properties").write_text("\n".join(properties))
+    return properties
 
 
-# Returns the processor time, since other work on the machine changes that least. It's infinite if
-# the program had to be stopped at the limit.
 def seconds(large, limit):
-    write_input(large)
-    whole = math.ceil(limit)
-    child = subprocess.Popen(
-        [os.environ["PROGRAM"], "trace", "-f", "properties", "--show", "state", "-C", "0"],
-        stdin=subprocess.DEVNULL,
-        stdout=subprocess.DEVNULL,
-        preexec_fn=lambda: resource.setrlimit(resource.RLIMIT_CPU, (whole, whole)),
-    )
-    _, status, usage = os.wait4(child.pid, 0)
-    if os.WIFSIGNALED(status):
-        return math.inf
-    assert os.WEXITSTATUS(status) == 1, (large, status)
-    return usage.ru_utime + usage.ru_stime
+    options = ["--show", "state", "-C", "0"]
+    return measure(write_input(large), options, exit_code=1, max_seconds=limit).seconds
 
 
 alone = {name: seconds([name], limit=20) for name in LARGE}

@@ -1,12 +1,9 @@
 #!/usr/bin/env python3
 # Checks that properties whose own signals are quiet don't multiply the time that the built program,
 # $PROGRAM, takes for the busy signals that they share. It starts in an empty folder.
-import math
-import os
-import resource
-import subprocess
 import sys
-from pathlib import Path
+
+from measuring import measure
 
 CHANNELS = 2000
 PHASE = 300_000  # The trace has three phases, and the shared signals are busy in the second.
@@ -51,23 +48,9 @@ def write_trace(request):
             trace.write(f"err{i} 0*{PHASE + i} 1 0*{2 * PHASE - i - 1}\n")
 
 
-# Returns the processor time, since other work on the machine changes that least. It's infinite if
-# the program had to be stopped.
 def seconds(promise, channels, options):
-    Path("properties").write_text(
-        "\n".join(f"req@ -> {promise}".replace("@", str(i)) for i in range(channels))
-    )
-    child = subprocess.Popen(
-        [os.environ["PROGRAM"], "trace", "-f", "properties", *options],
-        stdin=subprocess.DEVNULL,
-        stdout=subprocess.DEVNULL,
-        preexec_fn=lambda: resource.setrlimit(resource.RLIMIT_CPU, (3, 3)),
-    )
-    _, status, usage = os.wait4(child.pid, 0)
-    if os.WIFSIGNALED(status):
-        return math.inf
-    assert status == 0, (promise, status)
-    return usage.ru_utime + usage.ru_stime
+    properties = [f"req@ -> {promise}".replace("@", str(i)) for i in range(channels)]
+    return measure(properties, options, max_seconds=3).seconds
 
 
 too_slow = []
