@@ -2,14 +2,17 @@
 # Runs the built program, $PROGRAM, on the longest trace and on a busy one. It starts in an empty
 # folder.
 set -eu
+. "$(dirname "$0")/reports.sh"
 
-# Checks a trace that has violations, and compares the entries' headings with standard input.
-expect_entries() {
-  code=0
-  "$PROGRAM" "$@" > report < /dev/null || code=$?
-  [ "$code" = 1 ] || { echo "$*: expected exit code 1, but got $code"; exit 1; }
-  grep '^Trigger' report > entries
-  diff - entries
+# Prints what $property should give: a summary with the counts $1, and an entry for every
+# 100,000th cycle from $2 through $3.
+slow_grants() {
+  echo "FAIL  $property  ($1)"
+  awk -v property="$property" -v first="$2" -v last="$3" 'BEGIN {
+    for (t = first; t <= last; t += 100000) {
+      printf "Trigger at cycle %d failed at cycle %d: %s\n", t, t + 8, property
+    }
+  }'
 }
 
 # 10^18 cycles, with the largest bound. Only the last trigger comes after the response.
@@ -18,10 +21,11 @@ req 1*1000000000000000000
 gnt 0*999999999999999998 1 0
 END
 property='req -> gnt within 1000000000000000000'
-echo "Trigger at cycle 999999999999999999 failed at cycle 1999999999999999999: $property" |
-  expect_entries longest "$property"
-echo "Trigger at cycle 999999999999999999 failed at cycle 1999999999999999999: $property" |
-  expect_entries longest "$property" --from 1 --to 1000000000000000000
+entry="Trigger at cycle 999999999999999999 failed at cycle 1999999999999999999: $property"
+printf '%s\n' "FAIL  $property  (1 of 1,000,000,000,000,000,000 triggers failed)" "$entry" |
+  expect_report 1 longest "$property"
+printf '%s\n' "FAIL  $property  (1 of 999,999,999,999,999,999 triggers failed)" "$entry" |
+  expect_report 1 longest "$property" --from 1 --to 1000000000000000000
 
 # Four million runs. Each of a million requests is granted after 8 cycles, except that every
 # hundredth takes 9.
@@ -32,36 +36,22 @@ awk 'BEGIN {
   }
 }' > busy
 property='req -> gnt within 8'
-awk -v property="$property" 'BEGIN {
-  for (t = 0; t < 1000000000; t += 100000) {
-    printf "Trigger at cycle %d failed at cycle %d: %s\n", t, t + 8, property
-  }
-}' | expect_entries busy "$property"
+slow_grants '10,000 of 1,000,000 triggers failed' 0 999900000 | expect_report 1 busy "$property"
 
 # The same from just after one slow request through another, which is granted outside the range.
-awk -v property="$property" 'BEGIN {
-  for (t = 200000; t <= 900000000; t += 100000) {
-    printf "Trigger at cycle %d failed at cycle %d: %s\n", t, t + 8, property
-  }
-}' | expect_entries busy "$property" --from 100001 --to 900000000
-grep -qF '(8,999 of 899,900 triggers failed)' report
+slow_grants '8,999 of 899,900 triggers failed' 200000 900000000 |
+  expect_report 1 busy "$property" --from 100001 --to 900000000
 
 # The whole trace again, where the slow grants in the first half are cancelled in their last cycle.
 awk 'BEGIN {
   for (i = 0; i < 10000; i++) print (i < 5000 ? "rst 0*8 1 0*99991" : "rst 0*100000")
 }' >> busy
 property='rose(req) && rst!=1 -> fell(!gnt) || req && gnt within 8 unless rst'
-awk -v property="$property" 'BEGIN {
-  for (t = 500000000; t < 1000000000; t += 100000) {
-    printf "Trigger at cycle %d failed at cycle %d: %s\n", t, t + 8, property
-  }
-}' | expect_entries busy "$property"
-grep -qF '(5,000 of 1,000,000 triggers failed, 5,000 cancelled)' report
+slow_grants '5,000 of 1,000,000 triggers failed, 5,000 cancelled' 500000000 999900000 |
+  expect_report 1 busy "$property"
 
 # A million cycles that were exported with commas are one word, of which 200 characters are quoted.
 awk 'BEGIN { printf "req"; for (i = 0; i < 500000; i++) printf ",0,1"; print "" }' > commas
-code=0
-"$PROGRAM" commas "$property" 2> message < /dev/null || code=$?
-[ "$code" = 2 ] || { echo "commas: expected exit code 2, but got $code"; exit 1; }
+expect_exit_code 2 commas "$property"
 echo "monitor: commas:1: expected a signal's name, but found \"$(head -c 200 commas)...\"" |
   diff - message

@@ -2,17 +2,7 @@
 # Runs the built program, $PROGRAM, with a property for each of a design's many channels. Each case
 # should take about a second. It starts in an empty folder.
 set -eu
-
-# Compares the exit code with $1, and the summary and the entries' headings with standard input.
-expect_report() {
-  expected=$1
-  shift
-  code=0
-  timeout 30 "$PROGRAM" "$@" > report < /dev/null || code=$?
-  [ "$code" = "$expected" ] || { echo "$*: expected exit code $expected, but got $code"; exit 1; }
-  grep -E '^(PASS|FAIL|Trigger)' report > headings
-  diff - headings
-}
+. "$(dirname "$0")/reports.sh"
 
 # Prints the format $2 for each of $1 channels, with the channel's number in place of each @.
 for_channels() {
