@@ -1,6 +1,39 @@
-// Searches a window's responses and cancels together.
+// Finds the responses and cancels that can settle a property's triggers, and searches them
+// together.
+import ./conditions { Finder, holds, makes_sense }
 import ./cycles { Cycle, CycleSet, Span }
 import ./plain { Fate, Window }
+import ./properties { Condition }
+import ./traces { Trace }
+
+// The window's responses and cancels are the cycles in which these conditions are true.
+pub spec fn is_window_of(
+  window: Window,
+  recorded: Trace,
+  response: Condition,
+  unless: Condition,
+) -> Bool {
+  every cycle: Int {
+    window.responses.has(cycle) == holds(recorded, response, cycle)
+      and window.cancels.has(cycle) == holds(recorded, unless, cycle)
+  }
+}
+
+pub fn find_window(
+  edit finder: Finder,
+  response: Condition,
+  unless: Condition,
+  bound: Cycle,
+) -> Window {
+  claim identical(finder.recorded, old finder.recorded)
+  claim succeeds
+    == (makes_sense(finder.recorded, response) and makes_sense(finder.recorded, unless))
+  claim if succeeds {
+    is_window_of(result, finder.recorded, response, unless) and result.bound == bound
+  }
+
+  Window { responses: finder.cycles(response), cancels: finder.cycles(unless), bound }
+}
 
 // Returns the first cycles from `start` on that would settle a trigger, and how.
 pub fn next(window: Window, start: Cycle) -> (Span, Fate)? {

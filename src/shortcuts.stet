@@ -2,11 +2,11 @@
 // once as much has been spent without it as it costs, so one that's never used again loses little.
 import ./checker { Shortcut }
 import ./conditions { Finder, holds, makes_sense }
-import ./cycles { Cycle, CycleSet, few }
+import ./cycles { CycleSet, few }
 import ./digests { Digest, spans_per_summary }
 import ./plain { Window }
 import ./properties { Alternative, Condition, Property }
-import ./settling
+import ./settling { find_window, is_window_of }
 import ./traces { Trace }
 
 // A digest's summaries take about as much memory as one span in this many.
@@ -14,25 +14,6 @@ const compression = 6
 
 // A response and an `unless` condition, or some of the alternatives of each.
 data Settlers { response: Condition, unless: Condition }
-
-spec fn Settlers.are_in(self, window: Window, recorded: Trace) -> Bool {
-  every cycle: Int {
-    window.responses.has(cycle) == holds(recorded, @response, cycle)
-      and window.cancels.has(cycle) == holds(recorded, @unless, cycle)
-  }
-}
-
-spec fn Settlers.make_sense(self, recorded: Trace) -> Bool {
-  makes_sense(recorded, @response) and makes_sense(recorded, @unless)
-}
-
-fn Settlers.window(self, edit finder: Finder, bound: Cycle) -> Window {
-  claim identical(finder.recorded, old finder.recorded)
-  claim succeeds == @make_sense(finder.recorded)
-  claim if succeeds { @are_in(result, finder.recorded) and result.bound == bound }
-
-  Window { responses: finder.cycles(@response), cancels: finder.cycles(@unless), bound }
-}
 
 pub type Shortcuts {
   pub readonly recorded: read Trace,
@@ -44,7 +25,9 @@ pub type Shortcuts {
   alternative_steps: Map<Alternative, Int> = Map(),
   undigested_steps: Map<Settlers, Int> = Map(),
 }
-  claim every settlers, digest in @digests { settlers.are_in(digest.value.window, @recorded) }
+  claim every settlers, digest in @digests {
+    is_window_of(digest.value.window, @recorded, settlers.response, settlers.unless)
+  }
 
 pub fn Shortcuts.new(recorded: Trace) -> Shortcuts {
   claim identical(result.recorded, recorded)
@@ -79,9 +62,11 @@ fn Shortcuts.split(self, condition: Condition, steps: Int) -> (Condition, Condit
 
 // Returns the digest, or none if going this many steps without it still wouldn't have paid for it.
 fn Shortcuts.digest(edit self, settlers: Settlers, window: Window, steps: Int) -> Frozen<Digest>? {
-  proved require settlers.are_in(window, @recorded)
+  proved require is_window_of(window, @recorded, settlers.response, settlers.unless)
   claim identical(@recorded, old @recorded)
-  claim if result is some(digest) { settlers.are_in(digest.value.window, @recorded) }
+  claim if result is some(digest) {
+    is_window_of(digest.value.window, @recorded, settlers.response, settlers.unless)
+  }
 
   if @digests.get(settlers) is some(known) { return known }
 
@@ -142,11 +127,12 @@ pub fn Shortcuts.find(
   }
 
   // There's a walk of about one summary's length around each change that the digest lacks.
-  own = Settlers { response: own_response, unless: own_unless }.window(edit finder, property.bound)
+  own = find_window(edit finder, own_response, own_unless, property.bound)
   steps_left = spans_per_summary * settling.steps(triggers, own)
   if steps <= steps_left { return none }
 
   shared = Settlers { response: shared_response, unless: shared_unless }
-  digest = try @digest(shared, shared.window(edit finder, property.bound), steps)
+  window = find_window(edit finder, shared_response, shared_unless, property.bound)
+  digest = try @digest(shared, window, steps)
   Shortcut { digest, own: settling.prepared_for(own, steps_left) }
 }

@@ -14,8 +14,7 @@ fn decisions(texts: [Str], max_size: Int = 9999) -> (List<Bool>, Int) {
   for text in texts {
     property = properties.parse(text + " within 1")
     triggers = finder.cycles(property.trigger).merged().value
-    window =
-      Settlers { response: property.response, unless: property.unless }.window(edit finder, 1)
+    window = find_window(edit finder, property.response, property.unless, 1)
     given.push(
       kept.find(edit finder, property, triggers, settling.steps(triggers, window)) is not none
     )

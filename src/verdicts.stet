@@ -3,9 +3,9 @@ import ./checker
 import ./combined { Union }
 import ./conditions { Finder, holds }
 import ./cycles { CycleSet, Span }
-import ./plain { Window }
+import ./plain
 import ./properties { Condition, Property }
-import ./settling
+import ./settling { find_window, is_window_of }
 import ./shortcuts { Shortcuts }
 import ./traces { Trace }
 
@@ -163,17 +163,12 @@ pub fn judge(
   }
 
   triggers = finder.cycles(property.trigger).clipped(range).merged()
-  responses = finder.cycles(property.response)
-  found = Window { responses, cancels: finder.cycles(property.unless), bound: property.bound }
+  found = find_window(edit finder, property.response, property.unless, property.bound)
   steps = settling.steps(triggers.value, found)
   shortcut = shortcuts.find(edit finder, property, triggers.value, steps)
   window = shortcut?.window() else settling.prepared_for(found, steps)
 
-  prove every cycle: Int {
-    window.responses.has(cycle) == holds(finder.recorded, property.response, cycle)
-      and window.cancels.has(cycle) == holds(finder.recorded, property.unless, cycle)
-  }
-
+  prove is_window_of(window, finder.recorded, property.response, property.unless)
   prove every t: Int {
     triggers.value.has(t) == (range.has(t) and holds(finder.recorded, property.trigger, t))
   }
@@ -198,7 +193,7 @@ pub fn judge(
     range,
     trigger_count: triggers.value.count(),
     cancelled_count: unanswered.cancelled_count,
-    responses,
+    responses: take found.responses,
     failed: take unanswered.failed,
   }
 }
