@@ -3,12 +3,12 @@ import cli
 import io
 import system
 import user
-import ./conditions { Finder, holds }
+import ./conditions { holds }
 import ./cycles { Cycle, Span }
+import ./judging { Judge }
 import ./properties { Property }
 import ./ranges { Range }
 import ./report { Report }
-import ./shortcuts { Shortcuts }
 import ./syntax { Mistake }
 import ./traces { Trace }
 import ./verdicts { Verdict, fails_at, is_answered_at, makes_sense }
@@ -146,10 +146,8 @@ fn judge_all(recorded: Trace, wanted: [Property], range: Span) -> List<Verdict> 
       and every verdict in result { verdict.is_true_of(recorded) and verdict.range == range }
   }
 
-  var finder = Finder(recorded), shortcuts = Shortcuts(recorded)
-  wanted.map(property => verdicts.judge(edit finder, edit shortcuts, property, range) catch e {
-    fail refusal("'{property}'", e)
-  })
+  var judge = Judge(recorded)
+  wanted.map(property => judge.verdict(property, range) catch e { fail refusal("'{property}'", e) })
 }
 
 // The report is written only as fast as the pager reads it, and quitting the pager stops it.

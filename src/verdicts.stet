@@ -1,12 +1,8 @@
-// Judges a property against a trace.
-import ./checker
+// What a verdict on a property says, and what makes it true of a trace. judging.stet reaches one.
 import ./combined { Union }
-import ./conditions { Finder, holds }
+import ./conditions { holds }
 import ./cycles { CycleSet, Span }
-import ./plain
 import ./properties { Condition, Property }
-import ./settling { find_window, is_window_of }
-import ./shortcuts { Shortcuts }
 import ./traces { Trace }
 
 pub data Verdict {
@@ -103,99 +99,6 @@ pub spec fn Verdict.is_true_of(self, recorded: Trace) -> Bool {
       @failed.has(t) == (@range.has(t) and fails_at(recorded, @property, t))
     })
     and (every t: Int { @responses.has(t) == holds(recorded, @property.response, t) })
-}
-
-// Judges the triggers in `range`. Their windows may run past it, and see the whole trace.
-pub fn judge(
-  edit finder: Finder,
-  edit shortcuts: Shortcuts,
-  property: Property,
-  range: Span,
-) -> Verdict {
-  from property
-  proved require identical(shortcuts.recorded, finder.recorded)
-  claim identical(finder.recorded, old finder.recorded)
-  claim identical(shortcuts.recorded, old shortcuts.recorded)
-
-  // A property is refused for a missing signal, or a bus that's tested as a bit, and nothing else.
-  claim succeeds == makes_sense(finder.recorded, property)
-
-  claim if succeeds { result.property == property and result.range == range }
-  claim if succeeds { result.is_true_of(finder.recorded) }
-
-  // A trigger at cycle t of the range fails exactly when neither the response nor the `unless`
-  // condition is true in cycles t through t + bound.
-  claim if succeeds {
-    every t: Int {
-      result.failed.has(t)
-        == (range.has(t)
-          and holds(finder.recorded, property.trigger, t)
-          and every cycle in t..t + property.bound + 1 {
-            not holds(finder.recorded, property.response, cycle)
-              and not holds(finder.recorded, property.unless, cycle)
-          })
-    }
-  }
-
-  // A trigger that passes has a response or a reset of its own, neither too early nor too late.
-  claim if succeeds {
-    every t: Int {
-      if range.has(t) and holds(finder.recorded, property.trigger, t) and not result.failed.has(t) {
-        any cycle: Int {
-          (holds(finder.recorded, property.response, cycle)
-              or holds(finder.recorded, property.unless, cycle))
-            and 0 <= cycle - t <= property.bound
-        }
-      }
-    }
-  }
-
-  // Without `unless`, no trigger is withdrawn.
-  claim if succeeds and property.unless.alternatives.is_empty() { result.cancelled_count == 0 }
-
-  // Nothing is reported at a cycle that isn't in the trace, or isn't in the range.
-  claim if succeeds {
-    every t: Int {
-      if result.failed.has(t) {
-        0 <= t < finder.recorded.cycle_count and range.start <= t < range.end
-      }
-    }
-  }
-
-  triggers = finder.cycles(property.trigger).clipped(range).merged()
-  found = find_window(edit finder, property.response, property.unless, property.bound)
-  steps = settling.steps(triggers.value, found)
-  shortcut = shortcuts.find(edit finder, property, triggers.value, steps)
-  window = shortcut?.window() else settling.prepared_for(found, steps)
-
-  prove is_window_of(window, finder.recorded, property.response, property.unless)
-  prove every t: Int {
-    triggers.value.has(t) == (range.has(t) and holds(finder.recorded, property.trigger, t))
-  }
-
-  unanswered = checker.unanswered(triggers.value, window, shortcut)
-  prove every t: Int {
-    unanswered.failed.has(t) == (range.has(t) and fails_at(finder.recorded, property, t))
-  }
-
-  prove every t: Int {
-    (triggers.value.has(t) and window.gives(:cancelled, t))
-      == (range.has(t) and is_cancelled_at(finder.recorded, property, t))
-  }
-
-  // Every trigger is inside the trace, so counting up to its end counts them all.
-  spec cycle_count = finder.recorded.cycle_count
-  prove triggers.value.end() <= cycle_count
-  proof plain.count_on(triggers.value, window, triggers.value.end(), cycle_count, cycle_count)
-
-  Verdict {
-    property,
-    range,
-    trigger_count: triggers.value.count(),
-    cancelled_count: unanswered.cancelled_count,
-    responses: take found.responses,
-    failed: take unanswered.failed,
-  }
 }
 
 pub fn Verdict.is_violated(self) -> Bool {

@@ -1,4 +1,3 @@
-import ./cycles { max_cycles }
 import ./syntax { Mistake }
 import ./waves { wave }
 
@@ -7,8 +6,8 @@ const everywhere = Span { start: 0, end: max_cycles }
 fn judged(recorded: Trace, property: Property) -> Verdict {
   from property
 
-  var fresh = Finder(recorded), kept = Shortcuts(recorded)
-  judge(edit fresh, edit kept, property, everywhere)
+  var fresh = Judge(recorded)
+  fresh.verdict(property, everywhere)
 }
 
 fn verdict(property: Property) -> Verdict {
@@ -68,23 +67,14 @@ test "names and values are compared as they're spelled" {
 
 test "a verdict doesn't depend on the properties that were judged before it" {
   recorded = traces.parse("bus 1 2 1 0\nbit 0 1 0 0")
-  var reused = Finder(recorded), kept = Shortcuts(recorded)
-  expect judge(edit reused, edit kept, properties.parse("bus=1 -> bit within 1"), everywhere).failed
+  var reused = Judge(recorded)
+  expect reused.verdict(properties.parse("bus=1 -> bit within 1"), everywhere).failed
     == wave("..#.")
-  expect judge(
-    edit reused,
-    edit kept,
-    properties.parse("bus=1 -> !bit within 0"),
-    everywhere,
-  ).failed == wave("....")
-  expect judge(edit reused, edit kept, properties.parse("bit -> bus=1 within 0"), everywhere).failed
+  expect reused.verdict(properties.parse("bus=1 -> !bit within 0"), everywhere).failed
+    == wave("....")
+  expect reused.verdict(properties.parse("bit -> bus=1 within 0"), everywhere).failed
     == wave(".#..")
-  expect judge(
-    edit reused,
-    edit kept,
-    properties.parse("bus -> bit within 1"),
-    everywhere,
-  ) fails Mistake { .. }
+  expect reused.verdict(properties.parse("bus -> bit within 1"), everywhere) fails Mistake { .. }
 }
 
 test "!= is true of any other value, unless every character of it is x or z" {
@@ -102,19 +92,15 @@ test "a term that makes no sense is refused, even if it can't affect the verdict
 
 test "the same terms mean something else when they're joined another way" {
   recorded = traces.parse("a 0 0 1 1\nb 0 1 0 1\nstuck 0*4")
-  var reused = Finder(recorded), kept = Shortcuts(recorded)
+  var reused = Judge(recorded)
   for (trigger, cycles) in [
     ("a && b", "...#"),
     ("a || b", ".###"),
     ("a && !b", "..#."),
     ("a", "..##"),
   ] {
-    expect judge(
-      edit reused,
-      edit kept,
-      properties.parse("{trigger} -> stuck within 0"),
-      everywhere,
-    ).failed == wave(cycles)
+    expect reused.verdict(properties.parse("{trigger} -> stuck within 0"), everywhere).failed
+      == wave(cycles)
   }
 }
 
@@ -146,7 +132,7 @@ test "properties that share busy signals get the verdicts that they get alone" (
   promises: Promises,
 ) {
   recorded = traces.parse(busy_signals)
-  var reused = Finder(recorded), kept = Shortcuts(recorded)
+  var reused = Judge(recorded)
   for (is_always, response, bound, unless) in promises + promises + promises {
     var text = if is_always { "all" } else { "some" }
     text += " -> {response.map(term => term.written).join(" || ")} within {bound}"
@@ -155,6 +141,46 @@ test "properties that share busy signals get the verdicts that they get alone" (
     }
 
     property = properties.parse(text)
-    expect judge(edit reused, edit kept, property, everywhere) == judged(recorded, property)
+    expect reused.verdict(property, everywhere) == judged(recorded, property)
   }
+}
+
+const one_busy_grant = """
+  gnt {"0 1 ".repeat(500)}
+  held 1*1000
+  part 1*400 0*600
+  brief 1 0*999
+  a 0*500 1 0*499
+  b 0*700 1 0*299
+  """
+
+// Returns whether each property gets a shortcut, and how many digests are kept in the end.
+fn decisions(texts: [Str], max_size: Int = 9999) -> (List<Bool>, Int) {
+  recorded = traces.parse(one_busy_grant)
+  var judge = Judge { finder: Finder(recorded), ledger: Ledger(max_size) }, given = List<Bool>()
+  for text in texts {
+    property = properties.parse(text + " within 1")
+    triggers = judge.finder.cycles(property.trigger).merged().value
+    window = find_window(edit judge.finder, property.response, property.unless, 1)
+    given.push(judge.shortcut(property, triggers, settling.steps(triggers, window)) is not none)
+  }
+
+  (given, judge.digests.size)
+}
+
+test "a digest is made once it has been paid for, and never for brief triggers" {
+  expect decisions(["held -> gnt", "held -> gnt", "part -> gnt"]) == ([false, true, true], 1)
+  expect decisions(["part -> gnt"; 4]) == ([false, false, false, true], 1)
+  expect decisions(["brief -> gnt"; 4]) == ([false, false, false, false], 0)
+}
+
+test "properties that differ in their quiet alternatives share a digest" {
+  expect decisions(["held -> gnt || a", "held -> gnt || b", "held -> a || gnt"])
+    == ([false, true, true], 1)
+}
+
+test "digests are dropped when they'd take too much memory" {
+  texts = ["held -> gnt", "held -> gnt", "held -> !gnt", "held -> !gnt", "held -> gnt"]
+  expect decisions(texts, max_size: 166) == ([false, true, false, true, true], 2)
+  expect decisions(texts, max_size: 165) == ([false, true, false, true, true], 1)
 }
