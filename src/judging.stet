@@ -1,5 +1,24 @@
-// Takes a property to its verdict.
-import ./checker { Shortcut }
+// Takes a property to its verdict. `Judge.verdict` goes the whole way:
+//
+// 1. The finder (conditions.stet) looks up the cycles in which each condition is true. The
+//    trigger's are clipped to the range. Those of the response and the `unless` condition make up a
+//    window (settling.stet), which is all that can settle a trigger.
+// 2. The checker (checker.stet) goes through the triggers in steps. Each step covers a stretch of
+//    cycles whose triggers all have the same fate, so there's about one for each run of the
+//    trigger, and one for each change in the window while the trigger is held.
+// 3. What it counts and finds becomes a verdict (verdicts.stet).
+//
+// That's enough for any verdict, but every property with a held trigger would step through the same
+// busy grant or reset again. So between 1 and 2, `Judge.shortcut` may split the window in two:
+//
+// - The shared half has the alternatives that earlier properties found costly (ledger.stet). It's
+//   summed up once, in a digest (digests.stet), which is kept for later properties.
+// - The property's own half has the rest.
+//
+// The two together are a shortcut (shortcuts.stet), by which one step can leap over many shared
+// changes. With or without one, the checker is proved to match the plain checker (plain.stet),
+// which goes one cycle at a time.
+import ./checker
 import ./conditions { Finder, holds, makes_sense }
 import ./cycles { CycleSet, Span, few, max_cycles }
 import ./digests { Digest, spans_per_summary }
@@ -7,6 +26,7 @@ import ./ledger { Ledger, Settlers }
 import ./plain { Window }
 import ./properties { Property }
 import ./settling { find_window, is_window_of }
+import ./shortcuts { Shortcut }
 import ./traces { Trace }
 import ./verdicts { Verdict, fails_at, is_cancelled_at }
 

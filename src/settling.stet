@@ -60,8 +60,34 @@ pub fn next(window: Window, start: Cycle) -> (Span, Fate)? {
   }
 }
 
-// Estimates how many stretches the triggers fall into. Only a change that comes while a trigger is
-// held can start another.
+// The triggers from some start up to `end`, of which either all fail or none does.
+pub data Stretch { end: Cycle, is_failed: Bool = false, cancelled_count: Int = 0 }
+
+// It's what the rules give, if there's a trigger in each of its cycles.
+pub spec fn Stretch.is_right(self, window: Window, start: Int) -> Bool {
+  (every t in start..@end { window.gives(:failed, t) == @is_failed })
+    and @cancelled_count == window.cancellations(start, @end)
+}
+
+// Returns the verdict at cycle `start`, and how far toward `limit` it's sure to stay the same.
+pub fn stretch_from(window: Window, start: Cycle, limit: Cycle) -> Stretch {
+  require start < limit
+  claim start < result.end <= limit and result.is_right(window, start)
+
+  (span, fate) = next(window, start) else return Stretch { end: limit, is_failed: true }
+
+  // Those cycles settle the triggers from `bound` cycles before they start until they end.
+  first_settled = span.start - window.bound
+  if start < first_settled {
+    return Stretch { end: min(limit, first_settled), is_failed: true }
+  }
+
+  end = min(limit, span.end)
+  Stretch { end, cancelled_count: if fate is :cancelled { end - start } else { 0 } }
+}
+
+// Estimates how many steps the checker takes, which is one for each stretch that the triggers fall
+// into. Only a change that comes while a trigger is held can start another.
 pub fn steps(triggers: CycleSet, window: Window) -> Int {
   changes = window.responses.spans_among(triggers) + window.cancels.spans_among(triggers)
   min(triggers.spans.size + changes, triggers.count())
