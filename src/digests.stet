@@ -4,12 +4,12 @@ import ./cycles { Cycle, max_cycles }
 import ./plain { Window }
 import ./settling
 
-// The shortest summaries have this many spans. Fewer would take more memory, and more would leave
+// The shortest blocks have this many spans. Fewer would take more memory, and more would leave
 // the checker further to walk at each end of a leap.
-pub const spans_per_summary = 32
+pub const spans_per_block = 32
 
 // What's true of triggers in all the cycles from `start` up to, but not including, `end`.
-pub data Summary {
+pub data Block {
   start: Cycle,
   end: Cycle,
   longest_wait: Int = 0,
@@ -22,8 +22,8 @@ pub spec fn is_settled(window: Window, t: Int, last: Int) -> Bool {
   any cycle in t..last + 1 { window.responses.has(cycle) or window.cancels.has(cycle) }
 }
 
-// No trigger waits beyond the summary's end, so nothing that happens after that can affect it.
-pub spec fn Summary.is_true_of(self, window: Window) -> Bool {
+// No trigger waits beyond the block's end, so nothing that happens after that can affect it.
+pub spec fn Block.is_true_of(self, window: Window) -> Bool {
   opaque
   @start <= @end
     and (every t in @start..@end { is_settled(window, t, min(t + @longest_wait, @end - 1)) })
@@ -31,7 +31,7 @@ pub spec fn Summary.is_true_of(self, window: Window) -> Bool {
     and @at_once_count == range_list(@start, @end).count(t => window.cancels.has(t))
 }
 
-fn joined(first: Summary, second: Summary) -> Summary {
+fn joined(first: Block, second: Block) -> Block {
   claim result.start == first.start and result.end == second.end
   claim every window: Window {
     if first.is_true_of(window) and second.is_true_of(window) and first.end == second.start {
@@ -39,7 +39,7 @@ fn joined(first: Summary, second: Summary) -> Summary {
     }
   }
 
-  Summary {
+  Block {
     start: first.start,
     end: second.end,
     longest_wait: max(first.longest_wait, second.longest_wait),
@@ -48,37 +48,37 @@ fn joined(first: Summary, second: Summary) -> Summary {
   }
 }
 
-// Sums up the cycles from `start` through the next span that settles them.
-fn next_summary(window: Window, start: Cycle) -> Summary? {
+// Returns a block of the cycles from `start` through the next span that settles them.
+fn next_block(window: Window, start: Cycle) -> Block? {
   proved require window.bound == max_cycles
-  claim if result is some(summary) { summary.start == start and summary.is_true_of(window) }
+  claim if result is some(block) { block.start == start and block.is_true_of(window) }
 
   (span, fate) = try settling.next(window, start)
   prove every t in start..span.end { window.gives(:cancelled, t) == (fate is :cancelled) }
 
   proof range_list_join(start, span.start, span.end)
-  summary = Summary { start, end: span.end, longest_wait: span.start - start }
-  if fate is not :cancelled { return summary }
+  block = Block { start, end: span.end, longest_wait: span.start - start }
+  if fate is not :cancelled { return block }
 
-  Summary { ..summary, cancelled_count: span.end - start, at_once_count: span.end - span.start }
+  Block { ..block, cancelled_count: span.end - start, at_once_count: span.end - span.start }
 }
 
-// The summaries are true, and each starts where the one before it ends.
-spec fn is_level(summaries: [Summary], window: Window) -> Bool {
-  (every summary in summaries { summary.is_true_of(window) })
-    and every at in 1..summaries.size { summaries[at - 1].end == summaries[at].start }
+// The blocks are true, and each starts where the one before it ends.
+spec fn is_level(blocks: [Block], window: Window) -> Bool {
+  (every block in blocks { block.is_true_of(window) })
+    and every at in 1..blocks.size { blocks[at - 1].end == blocks[at].start }
 }
 
-fn shortest_summaries(window: Window) -> List<Summary> {
+fn shortest_blocks(window: Window) -> List<Block> {
   proved require window.bound == max_cycles
   claim is_level(result, window)
 
-  var summaries = List<Summary>(), current = Summary { start: 0, end: 0 }, span_count = 0
-  while next_summary(window, current.end) is some(next) {
-    invariant if summaries.last() is some(last) { last.end == current.start }
+  var blocks = List<Block>(), current = Block { start: 0, end: 0 }, span_count = 0
+  while next_block(window, current.end) is some(next) {
+    invariant if blocks.last() is some(last) { last.end == current.start }
 
-    if span_count == spans_per_summary {
-      summaries.push(current)
+    if span_count == spans_per_block {
+      blocks.push(current)
       current = next
       span_count = 1
     } else {
@@ -87,10 +87,10 @@ fn shortest_summaries(window: Window) -> List<Summary> {
     }
   }
 
-  summaries + [current]
+  blocks + [current]
 }
 
-fn paired(level: [Summary]) -> List<Summary> {
+fn paired(level: [Block]) -> List<Block> {
   claim every window: Window {
     if is_level(level, window) { is_level(result, window) }
   }
@@ -98,12 +98,12 @@ fn paired(level: [Summary]) -> List<Summary> {
   List.filled_by(level.size / 2, at => joined(level[2 * at], level[2 * at + 1]))
 }
 
-// The first level's summaries follow each other from cycle 0, and each later level joins pairs of
+// The first level's blocks follow each other from cycle 0, and each later level joins pairs of
 // those in the level before.
-pub type Digest { pub readonly window: Window, levels: List<List<Summary>> }
+pub type Digest { pub readonly window: Window, levels: List<List<Block>> }
   claim @window.bound == max_cycles and not @levels.is_empty()
   claim every level in @levels {
-    every summary in level { summary.is_true_of(@window) }
+    every block in level { block.is_true_of(@window) }
   }
 
 // The window's bound is ignored.
@@ -111,7 +111,7 @@ pub fn Digest.new(window: Window) -> Digest {
   claim result.window.agrees_with(window)
 
   endless = Window { ..window, bound: max_cycles }
-  var levels = List<List<Summary>>(), level = shortest_summaries(endless)
+  var levels = List<List<Block>>(), level = shortest_blocks(endless)
   while level.size > 1 {
     invariant is_level(level, endless)
 
@@ -123,33 +123,31 @@ pub fn Digest.new(window: Window) -> Digest {
   Digest { window: endless, levels: levels + [level] }
 }
 
-// Returns the position in the first level of the first summary that starts at or after this cycle.
+// Returns the position in the first level of the first block that starts at or after this cycle.
 fn Digest.position_from(self, from: Int) -> Size {
-  @levels[0].partition_point(summary => summary.start < from)
+  @levels[0].partition_point(block => block.start < from)
 }
 
-// Returns the first cycle from this one on at which a summary starts.
+// Returns the first cycle from this one on at which a block starts.
 pub fn Digest.start_from(self, from: Int) -> Cycle? { @levels[0].get(@position_from(from))?.start }
 
-// Returns the longest summary from `start` that ends by `limit`, and has no wait beyond `bound`.
-pub fn Digest.longest(self, start: Cycle, limit: Cycle, bound: Cycle) -> Summary? {
-  claim if result is some(summary) {
-    summary.is_true_of(@window)
-      and summary.start == start
-      and start < summary.end <= limit
-      and summary.longest_wait <= bound
+// Returns the longest block from `start` that ends by `limit`, and has no wait beyond `bound`.
+pub fn Digest.longest(self, start: Cycle, limit: Cycle, bound: Cycle) -> Block? {
+  claim if result is some(block) {
+    block.is_true_of(@window)
+      and block.start == start
+      and start < block.end <= limit
+      and block.longest_wait <= bound
   }
 
-  var longest: Summary? = none, at = @position_from(start)
+  var longest: Block? = none, at = @position_from(start)
   for level in @levels {
-    summary = level.get(at) else break
-    if not (summary.start == start
-        and start < summary.end <= limit
-        and summary.longest_wait <= bound) {
+    block = level.get(at) else break
+    if not (block.start == start and start < block.end <= limit and block.longest_wait <= bound) {
       break
     }
 
-    longest = summary
+    longest = block
     at /= 2
   }
 

@@ -4,12 +4,12 @@ fn digest_of(responses: Text, cancels: Text) -> Digest {
   Digest(window_of([wave(responses)], [wave(cancels)], 0))
 }
 
-test "a summary gives the longest wait, and counts what's cancelled" {
+test "a block gives the longest wait, and counts what's cancelled" {
   expect digest_of("..##....#", "...#.##..").longest(0, 9, 2)
-    == Summary { start: 0, end: 9, longest_wait: 2, cancelled_count: 4, at_once_count: 3 }
+    == Block { start: 0, end: 9, longest_wait: 2, cancelled_count: 4, at_once_count: 3 }
 }
 
-test "a summary stops short of the limit, and of a wait that's too long" {
+test "a block stops short of the limit, and of a wait that's too long" {
   digest = digest_of(".#".repeat(100) + "....#" + ".#".repeat(155), "")
   expect digest.longest(0, 515, 4)?.end == 515
   expect digest.longest(0, 514, 4)?.end == 259
@@ -19,7 +19,7 @@ test "a summary stops short of the limit, and of a wait that's too long" {
   expect digest.longest(0, 63, 4) is none
 }
 
-test "summaries start only every so many spans" {
+test "blocks start only every so many spans" {
   digest = digest_of(".#".repeat(100), "")
   expect [0, 1, 64, 192, 193].map(from => digest.start_from(from)) == [0, 64, 64, 192, none]
   expect digest.longest(2, 200, 1) is none

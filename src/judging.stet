@@ -21,7 +21,7 @@
 import ./checker
 import ./conditions { Finder, holds, makes_sense }
 import ./cycles { CycleSet, Span, few, max_cycles }
-import ./digests { Digest, spans_per_summary }
+import ./digests { Digest, spans_per_block }
 import ./ledger { Ledger, Settlers }
 import ./plain { Window }
 import ./properties { Property }
@@ -30,7 +30,7 @@ import ./shortcuts { Shortcut }
 import ./traces { Trace }
 import ./verdicts { Verdict, fails_at, is_cancelled_at }
 
-// A digest's summaries take about as much memory as one span in this many.
+// A digest's blocks take about as much memory as one span in this many.
 const compression = 6
 
 // Judges properties against one trace, and keeps the work that later properties can use again.
@@ -150,16 +150,16 @@ fn Judge.shortcut(edit self, property: Property, triggers: CycleSet, steps: Int)
       and shortcut.own.bound == property.bound
   }
 
-  if steps <= spans_per_summary * triggers.spans.size { return none }
+  if steps <= spans_per_block * triggers.spans.size { return none }
 
   // The split comes first, so that only what earlier properties found costly is shared.
   (shared_response, own_response) = @ledger.split(property.response, steps)
   (shared_unless, own_unless) = @ledger.split(property.unless, steps)
   @charge(property, triggers)
 
-  // There's a walk of about one summary's length around each change that the digest lacks.
+  // There's a walk of about one block's length around each change that the digest lacks.
   own = find_window(edit @finder, own_response, own_unless, property.bound)
-  steps_left = spans_per_summary * settling.steps(triggers, own)
+  steps_left = spans_per_block * settling.steps(triggers, own)
   if steps <= steps_left { return none }
 
   digest = try @digest(Settlers { response: shared_response, unless: shared_unless }, steps)

@@ -2,7 +2,7 @@
 // when a digest is worth making. Each is only made once as much has been spent without it as it
 // costs, so one that's never used again loses little. No verdict depends on these figures.
 import ./conditions { holds, makes_sense }
-import ./digests { spans_per_summary }
+import ./digests { spans_per_block }
 import ./properties { Alternative, Condition }
 import ./traces { Trace }
 
@@ -24,7 +24,7 @@ pub fn Ledger.charge(edit self, alternative: Alternative, steps: Int) {
   @alternative_steps.get_or_insert(alternative, 0) += steps
 }
 
-// Splits off the alternatives whose changes so far, at a summary's length of walking for each, come
+// Splits off the alternatives whose changes so far, at a block's length of walking for each, come
 // to more than this many steps. The rest are left out of a digest, so that properties that differ
 // only in quiet ones can share it.
 pub fn Ledger.split(self, condition: Condition, steps: Int) -> (Condition, Condition) {
@@ -45,7 +45,7 @@ pub fn Ledger.split(self, condition: Condition, steps: Int) -> (Condition, Condi
       condition.alternatives[..at].has(other) == (costly.has(other) or rest.has(other))
     }
 
-    if (@alternative_steps.get(alternative) else 0) > steps / spans_per_summary {
+    if (@alternative_steps.get(alternative) else 0) > steps / spans_per_block {
       costly.push(alternative)
     } else {
       rest.push(alternative)

@@ -17,7 +17,7 @@ pub spec fn Shortcut.is_for(self, window: Window) -> Bool {
 }
 
 // Puts the halves together. Any other parts would give the same verdicts, but could take many steps
-// to cross one summary.
+// to cross one block.
 pub fn Shortcut.window(self) -> Window {
   claim @is_for(result) and result.bound == @own.bound
 
@@ -55,20 +55,20 @@ fn Shortcut.leap(self, window: Window, start: Cycle, limit: Cycle) -> Stretch? {
     if fate is :cancelled { return Stretch { end, cancelled_count: end - start } }
 
     // Each trigger has a response in its own cycle, so only a tie can cancel it.
-    summary = try @digest.value.longest(start, end, max_cycles)
-    return Stretch { end: summary.end, cancelled_count: summary.at_once_count }
+    block = try @digest.value.longest(start, end, max_cycles)
+    return Stretch { end: block.end, cancelled_count: block.at_once_count }
   }
 
-  quiet_end = if own is some((span, _)) { min(limit, span.start) } else { limit }
-  summary = try @digest.value.longest(start, quiet_end, window.bound)
+  own_start = if own is some((span, _)) { min(limit, span.start) } else { limit }
+  block = try @digest.value.longest(start, own_start, window.bound)
   spec shared = @digest.value.window
-  prove every t in start..summary.end {
+  prove every t in start..block.end {
     not window.gives(:failed, t) and window.gives(:cancelled, t) == shared.gives(:cancelled, t)
   } by {
-    keeps_its_fate(shared, window, t, min(t + summary.longest_wait, summary.end - 1))
+    keeps_its_fate(shared, window, t, min(t + block.longest_wait, block.end - 1))
   }
 
-  Stretch { end: summary.end, cancelled_count: summary.cancelled_count }
+  Stretch { end: block.end, cancelled_count: block.cancelled_count }
 }
 
 // Leaps if it can, and otherwise goes no further than the next cycle from which it might.
