@@ -1,14 +1,14 @@
 // The checker that the command runs. Its work depends on how often the signals change, and not on
 // the number of cycles or on the bound.
 import ./cycles { Cycle, CycleSet, with_span }
-import ./plain { Unanswered, Window, cancelled_before }
+import ./plain { Tally, Window, cancelled_before }
 import ./settling { stretch_from }
 import ./shortcuts { Shortcut }
 
 // Counts the triggers that are cancelled, and finds those that fail.
-pub fn unanswered(triggers: CycleSet, window: Window, shortcut: Shortcut? = none) -> Unanswered {
+pub fn tally(triggers: CycleSet, window: Window, shortcut: Shortcut? = none) -> Tally {
   proved require if shortcut is some(given) { given.is_for(window) }
-  claim same as plain.unanswered
+  claim same as plain.tally
   claim result.cancelled_count == cancelled_before(triggers, window, triggers.end())
   claim every t: Int {
     result.failed.has(t) == (triggers.has(t) and window.gives(:failed, t))
@@ -24,7 +24,7 @@ pub fn unanswered(triggers: CycleSet, window: Window, shortcut: Shortcut? = none
         == (earlier < t and triggers.has(earlier) and window.gives(:failed, earlier))
     }
 
-    invariant failed == plain.unanswered.after(t).failed
+    invariant failed == plain.tally.after(t).failed
 
     start = max(t, firing.start)
     stretch = if shortcut is some(given) {
@@ -40,7 +40,7 @@ pub fn unanswered(triggers: CycleSet, window: Window, shortcut: Shortcut? = none
 
     // The plain checker adds a failed stretch one cycle at a time, and passes over any other.
     prove every i in t..stretch.end + 1 {
-      plain.unanswered.after(i).failed.spans
+      plain.tally.after(i).failed.spans
         == if stretch.is_failed { with_span(failed.spans, start, i) } else { failed.spans }
     }
 
@@ -50,5 +50,5 @@ pub fn unanswered(triggers: CycleSet, window: Window, shortcut: Shortcut? = none
     if t == firing.end { at += 1 }
   }
 
-  Unanswered { cancelled_count, failed }
+  Tally { cancelled_count, failed }
 }

@@ -7,7 +7,7 @@ test "every trace of six cycles gets the same verdicts as it does one cycle at a
     for responses in waves {
       for bound in 0..=6 {
         window = window_of([responses], [], bound)
-        expect unanswered(triggers, window) == plain.unanswered(triggers, window)
+        expect tally(triggers, window) == plain.tally(triggers, window)
       }
     }
   }
@@ -20,7 +20,7 @@ test "so does every trace of five cycles with a condition that cancels" {
       for bound in 0..=4 {
         window = window_of([responses], [cancels], bound)
         for triggers in waves {
-          expect unanswered(triggers, window) == plain.unanswered(triggers, window)
+          expect tally(triggers, window) == plain.tally(triggers, window)
         }
       }
     }
@@ -32,11 +32,11 @@ test "the longest trace is judged at once, whatever the bound" {
   last = wave_between(max_cycles - 1, max_cycles)
   empty = CycleSet()
 
-  expect unanswered(always, window_of([last], [empty], 8)).failed.spans
+  expect tally(always, window_of([last], [empty], 8)).failed.spans
     == [Span { start: 0, end: max_cycles - 9 }]
-  expect unanswered(always, window_of([last], [empty], max_cycles)).failed.count() == 0
-  expect unanswered(always, window_of([empty], [empty], max_cycles)).failed == always
-  expect unanswered(always, window_of([empty], [last], 8)).cancelled_count == 9
-  expect unanswered(always, window_of([last], [last], max_cycles))
-    == Unanswered { cancelled_count: max_cycles, failed: empty }
+  expect tally(always, window_of([last], [empty], max_cycles)).failed.count() == 0
+  expect tally(always, window_of([empty], [empty], max_cycles)).failed == always
+  expect tally(always, window_of([empty], [last], 8)).cancelled_count == 9
+  expect tally(always, window_of([last], [last], max_cycles))
+    == Tally { cancelled_count: max_cycles, failed: empty }
 }

@@ -74,8 +74,8 @@ test "a busy set with a quiet mask is shared, and has just the cycles that are i
     expect masked.merged().value == both
     for from in 0..=120 {
       expect masked.span_from(from) == Union.of(both).span_from(from)
-      range = Span { start: from, end: from + 30 }
-      expect masked.clipped(range).merged() == Union.of(both).clipped(range).merged()
+      span = Span { start: from, end: from + 30 }
+      expect masked.clipped(span).merged() == Union.of(both).clipped(span).merged()
     }
   }
 }

@@ -49,15 +49,16 @@ pub fn Judge.new(recorded: Trace) -> Judge {
   Judge { finder: Finder(recorded), ledger: Ledger(max_size: recorded.run_count()) }
 }
 
-// Judges the triggers in `range`. Their windows may run past it, and see the whole trace.
-pub fn Judge.verdict(edit self, property: Property, range: Span) -> Verdict {
+// Judges the triggers in the checked cycles. Their windows may run past those, and see the whole
+// trace.
+pub fn Judge.verdict(edit self, property: Property, checked: Span) -> Verdict {
   from property
   claim identical(@finder.recorded, old @finder.recorded)
 
   // A property is refused for a missing signal, or a bus that's tested as a bit, and nothing else.
   claim succeeds == verdicts.makes_sense(@finder.recorded, property)
 
-  claim if succeeds { result.property == property and result.range == range }
+  claim if succeeds { result.property == property and result.checked == checked }
   claim if succeeds { result.is_true_of(@finder.recorded) }
 
   // A trigger at cycle t of the range fails exactly when neither the response nor the `unless`
@@ -65,7 +66,7 @@ pub fn Judge.verdict(edit self, property: Property, range: Span) -> Verdict {
   claim if succeeds {
     every t: Int {
       result.failed.has(t)
-        == (range.has(t)
+        == (checked.has(t)
           and holds(@finder.recorded, property.trigger, t)
           and every cycle in t..t + property.bound + 1 {
             not holds(@finder.recorded, property.response, cycle)
@@ -77,7 +78,7 @@ pub fn Judge.verdict(edit self, property: Property, range: Span) -> Verdict {
   // A trigger that passes has a response or a reset of its own, neither too early nor too late.
   claim if succeeds {
     every t: Int {
-      if range.has(t)
+      if checked.has(t)
           and holds(@finder.recorded, property.trigger, t)
           and not result.failed.has(t) {
         any cycle: Int {
@@ -96,12 +97,12 @@ pub fn Judge.verdict(edit self, property: Property, range: Span) -> Verdict {
   claim if succeeds {
     every t: Int {
       if result.failed.has(t) {
-        0 <= t < @finder.recorded.cycle_count and range.start <= t < range.end
+        0 <= t < @finder.recorded.cycle_count and checked.start <= t < checked.end
       }
     }
   }
 
-  triggers = @finder.cycles(property.trigger).clipped(range).merged()
+  triggers = @finder.cycles(property.trigger).clipped(checked).merged()
   found = find_window(edit @finder, property.response, property.unless, property.bound)
   steps = settling.steps(triggers.value, found)
   shortcut = @shortcut(property, triggers.value, steps)
@@ -109,17 +110,17 @@ pub fn Judge.verdict(edit self, property: Property, range: Span) -> Verdict {
 
   prove is_window_of(window, @finder.recorded, property.response, property.unless)
   prove every t: Int {
-    triggers.value.has(t) == (range.has(t) and holds(@finder.recorded, property.trigger, t))
+    triggers.value.has(t) == (checked.has(t) and holds(@finder.recorded, property.trigger, t))
   }
 
-  unanswered = checker.unanswered(triggers.value, window, shortcut)
+  tally = checker.tally(triggers.value, window, shortcut)
   prove every t: Int {
-    unanswered.failed.has(t) == (range.has(t) and fails_at(@finder.recorded, property, t))
+    tally.failed.has(t) == (checked.has(t) and fails_at(@finder.recorded, property, t))
   }
 
   prove every t: Int {
     (triggers.value.has(t) and window.gives(:cancelled, t))
-      == (range.has(t) and is_cancelled_at(@finder.recorded, property, t))
+      == (checked.has(t) and is_cancelled_at(@finder.recorded, property, t))
   }
 
   // Every trigger is inside the trace, so counting up to its end counts them all.
@@ -129,11 +130,11 @@ pub fn Judge.verdict(edit self, property: Property, range: Span) -> Verdict {
 
   Verdict {
     property,
-    range,
+    checked,
     trigger_count: triggers.value.count(),
-    cancelled_count: unanswered.cancelled_count,
+    cancelled_count: tally.cancelled_count,
     responses: take found.responses,
-    failed: take unanswered.failed,
+    failed: take tally.failed,
   }
 }
 

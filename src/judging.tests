@@ -27,7 +27,7 @@ test "an unknown bit is neither a trigger nor a response" {
 
 test "any value can be a trigger or a response" {
   expect verdict(properties.parse("state=RUN -> state=IDLE within 1")).failed == wave("..#...")
-  expect not verdict(properties.parse("req=x -> req within 1")).is_violated()
+  expect not verdict(properties.parse("req=x -> req within 1")).has_failed_trigger()
 }
 
 test "a signal that's missing, or isn't a bit, is refused" {

@@ -138,16 +138,18 @@ fn read_properties(options: Options) -> List<Property> {
   all
 }
 
-fn judge_all(recorded: Trace, wanted: [Property], range: Span) -> List<Verdict> {
+fn judge_all(recorded: Trace, wanted: [Property], checked: Span) -> List<Verdict> {
   claim succeeds == every property in wanted { makes_sense(recorded, property) }
 
   claim if succeeds {
     result.map(verdict => verdict.property) == wanted
-      and every verdict in result { verdict.is_true_of(recorded) and verdict.range == range }
+      and every verdict in result { verdict.is_true_of(recorded) and verdict.checked == checked }
   }
 
   var judge = Judge(recorded)
-  wanted.map(property => judge.verdict(property, range) catch e { fail refusal("'{property}'", e) })
+  wanted.map(property => judge.verdict(property, checked) catch e {
+    fail refusal("'{property}'", e)
+  })
 }
 
 // The report is written only as fast as the pager reads it, and quitting the pager stops it.
@@ -173,13 +175,13 @@ spec fn Options.covers(self, cycle: Int) -> Bool {
   (every first in @from { first <= cycle }) and (every last in @to { cycle <= last })
 }
 
-spec fn is_any_violated(recorded: Trace, wanted: [Property], options: Options) -> Bool {
+spec fn has_any_failed_trigger(recorded: Trace, wanted: [Property], options: Options) -> Bool {
   any property in wanted {
     any t: Int { options.covers(t) and fails_at(recorded, property, t) }
   }
 }
 
-spec fn is_any_unchecked(recorded: Trace, wanted: [Property], options: Options) -> Bool {
+spec fn is_any_never_answered(recorded: Trace, wanted: [Property], options: Options) -> Bool {
   any property in wanted {
     every t: Int {
       not (options.covers(t) and is_answered_at(recorded, property, t))
@@ -217,8 +219,8 @@ fn run(options: Options) -> u8 {
   claim if succeeds {
     any read_properties(_) returned wanted {
       any read_trace(_) returned recorded {
-        is_failure = is_any_violated(recorded, wanted, options)
-          or (options.must_trigger and is_any_unchecked(recorded, wanted, options))
+        is_failure = has_any_failed_trigger(recorded, wanted, options)
+          or (options.must_trigger and is_any_never_answered(recorded, wanted, options))
         result == if is_failure { 1 } else { 0 }
       }
     }
@@ -300,7 +302,7 @@ fn run(options: Options) -> u8 {
   }
 
   page(findings)
-  if results.any(verdict => verdict.is_failure(options.must_trigger)) {
+  if results.any(verdict => not verdict.is_pass(options.must_trigger)) {
     some_failed
   } else {
     prove every property in wanted {

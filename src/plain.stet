@@ -8,8 +8,8 @@ pub data Window { responses: Union, cancels: Union, bound: Cycle }
 
 pub type Fate = answered | cancelled | failed
 
-// The triggers that weren't answered.
-pub data Unanswered { cancelled_count: Int, failed: CycleSet }
+// What a checker finds. The triggers that it leaves out were answered.
+pub data Tally { cancelled_count: Int, failed: CycleSet }
 
 // Whichever comes first decides, and a tie cancels.
 pub spec fn Window.gives(self, fate: Fate, t: Int) -> Bool {
@@ -84,7 +84,7 @@ pub fn fate_of(window: Window, t: Cycle) -> Fate {
   :failed
 }
 
-pub fn unanswered(triggers: CycleSet, window: Window) -> Unanswered {
+pub fn tally(triggers: CycleSet, window: Window) -> Tally {
   claim result.cancelled_count == cancelled_before(triggers, window, triggers.end())
   claim every t: Int {
     result.failed.has(t) == (triggers.has(t) and window.gives(:failed, t))
@@ -110,5 +110,5 @@ pub fn unanswered(triggers: CycleSet, window: Window) -> Unanswered {
     }
   }
 
-  Unanswered { cancelled_count, failed }
+  Tally { cancelled_count, failed }
 }

@@ -1,7 +1,7 @@
 import ./waves { wave, window_of }
 
 fn failed_triggers(triggers: CycleSet, responses: CycleSet, bound: Cycle) -> CycleSet {
-  unanswered(triggers, window_of([responses], [CycleSet()], bound)).failed
+  tally(triggers, window_of([responses], [CycleSet()], bound)).failed
 }
 
 test "the window includes both the trigger's cycle and the deadline" {

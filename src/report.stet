@@ -5,7 +5,7 @@ import ./excerpts { Layout }
 import ./properties { Property }
 import ./ranges { Range }
 import ./traces { Trace }
-import ./verdicts { Verdict, fails_at }
+import ./verdicts { Verdict, fails_at, is_absent }
 import ./violations { Queue, Violation }
 
 // There's one layout for each verdict.
@@ -17,7 +17,7 @@ pub type Report {
   layouts: List<Layout>,
 }
   claim every verdict in @results {
-    verdict.is_true_of(@recorded) and verdict.range == @range.cycles
+    verdict.is_true_of(@recorded) and verdict.checked == @range.cycles
   }
   claim @layouts.size == @results.size
   claim every index, layout in @layouts {
@@ -44,7 +44,7 @@ pub fn Report.new(
   must_trigger: Bool,
 ) -> Report {
   proved require every verdict in results {
-    verdict.is_true_of(recorded) and verdict.range == range.cycles
+    verdict.is_true_of(recorded) and verdict.checked == range.cycles
   }
 
   claim if succeeds {
@@ -135,18 +135,18 @@ fn outcome(verdict: Verdict, must_trigger: Bool) -> Text {
   // PASS or FAIL, and the counts, are what going through the trace a cycle at a time would give.
   claim every recorded: Trace {
     if verdict.is_true_of(recorded) {
-      triggers = verdicts.triggers_in(recorded, verdict.property, verdict.range)
-      failures = verdicts.failures_in(recorded, verdict.property, verdict.range)
-      cancelled = verdicts.cancellations_in(recorded, verdict.property, verdict.range)
+      triggers = verdicts.triggers_in(recorded, verdict.property, verdict.checked)
+      failures = verdicts.failures_in(recorded, verdict.property, verdict.checked)
+      cancelled = verdicts.cancellations_in(recorded, verdict.property, verdict.checked)
       result == summary_line("{verdict.property}", triggers, failures, cancelled, must_trigger)
     }
   }
 
   triggers = verdict.trigger_count.with_noun("trigger")
-  label = if verdict.is_failure(must_trigger) { "FAIL" } else { "PASS" }
+  label = if verdict.is_pass(must_trigger) { "PASS" } else { "FAIL" }
   cancelled = verdict.cancelled_count
   ending = if cancelled > 0 { ", {cancelled.with_commas()} cancelled)" } else { ")" }
-  if verdict.is_violated() {
+  if verdict.has_failed_trigger() {
     failures = verdict.failure_count().with_commas()
     "{label}  {verdict.property}  ({failures} of {triggers} failed{ending}"
   } else if verdict.trigger_count == 0 {
@@ -162,11 +162,6 @@ spec fn is_real(recorded: Trace, property: Property, violation: Violation) -> Bo
     and violation.deadline == violation.trigger + property.bound
 }
 
-// There's no response from `start` up to, but not including, `end`.
-spec fn is_quiet(recorded: Trace, property: Property, start: Int, end: Int) -> Bool {
-  every cycle in start..end { not holds(recorded, property.response, cycle) }
-}
-
 // Says whether the response was late or never came, or whether it may have come after the trace.
 fn explanation(recorded: Trace, verdict: Verdict, violation: Violation) -> Text {
   proved require verdict.is_true_of(recorded) and is_real(recorded, verdict.property, violation)
@@ -174,7 +169,7 @@ fn explanation(recorded: Trace, verdict: Verdict, violation: Violation) -> Text 
   // If there's a response after the trigger, it names the first, which really is late.
   claim every late in violation.trigger..recorded.cycle_count {
     if holds(recorded, verdict.property.response, late)
-        and is_quiet(recorded, verdict.property, violation.trigger, late) {
+        and is_absent(recorded, verdict.property.response, violation.trigger, late) {
       delay = counted(late - violation.deadline, "cycle")
       late > violation.deadline
         and result == "The next response is at cycle {late}, " + delay + " after the deadline."
@@ -182,7 +177,7 @@ fn explanation(recorded: Trace, verdict: Verdict, violation: Violation) -> Text 
   }
 
   // If there's none, it says so, and whether the trace reached the deadline.
-  claim if is_quiet(recorded, verdict.property, violation.trigger, recorded.cycle_count) {
+  claim if is_absent(recorded, verdict.property.response, violation.trigger, recorded.cycle_count) {
     if violation.deadline < recorded.cycle_count {
       result == "There's no response in the rest of the trace."
     } else {

@@ -1,4 +1,4 @@
-import ./checker { unanswered }
+import ./checker { tally }
 import ./cycles { CycleSet }
 import ./waves { wave, window_of }
 
@@ -34,6 +34,6 @@ test "a shortcut changes no verdict" (
   shortcut = Shortcut { digest: Frozen.of(Digest(shared)), own }
   window = shortcut.window()
   for held in [drawn(triggers), wave("#".repeat(999))] {
-    expect unanswered(held, window, shortcut) == plain.unanswered(held, window)
+    expect tally(held, window, shortcut) == plain.tally(held, window)
   }
 }

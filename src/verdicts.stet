@@ -7,7 +7,7 @@ import ./traces { Trace }
 
 pub data Verdict {
   property: read Property,
-  range: Span,  // The triggers are those in these cycles.
+  checked: Span,  // The triggers are those in these cycles.
   trigger_count: Int,
   cancelled_count: Int,
   responses: Union,
@@ -53,78 +53,82 @@ pub proof fn has_one_fate(recorded: Trace, property: Property, t: Int) {
     == Int(holds(recorded, property.trigger, t))
 }
 
-pub spec fn is_ever_answered(recorded: Trace, property: Property, range: Span) -> Bool {
-  any t: Int { range.has(t) and is_answered_at(recorded, property, t) }
+pub spec fn is_ever_answered(recorded: Trace, property: Property, checked: Span) -> Bool {
+  any t: Int { checked.has(t) and is_answered_at(recorded, property, t) }
 }
 
-pub spec fn triggers_in(recorded: Trace, property: Property, range: Span) -> Int {
+pub spec fn triggers_in(recorded: Trace, property: Property, checked: Span) -> Int {
   range_list(0, recorded.cycle_count)
-    .count(t => range.has(t) and holds(recorded, property.trigger, t))
+    .count(t => checked.has(t) and holds(recorded, property.trigger, t))
 }
 
-pub spec fn failures_in(recorded: Trace, property: Property, range: Span) -> Int {
-  range_list(0, recorded.cycle_count).count(t => range.has(t) and fails_at(recorded, property, t))
+pub spec fn failures_in(recorded: Trace, property: Property, checked: Span) -> Int {
+  range_list(0, recorded.cycle_count).count(t => checked.has(t) and fails_at(recorded, property, t))
 }
 
-pub spec fn cancellations_in(recorded: Trace, property: Property, range: Span) -> Int {
+pub spec fn cancellations_in(recorded: Trace, property: Property, checked: Span) -> Int {
   range_list(0, recorded.cycle_count)
-    .count(t => range.has(t) and is_cancelled_at(recorded, property, t))
+    .count(t => checked.has(t) and is_cancelled_at(recorded, property, t))
 }
 
 // Before any cycle, the triggers outnumber the cancelled ones exactly if one had another fate.
-proof fn fates_add_up(recorded: Trace, property: Property, range: Span, end: Int) {
+proof fn fates_add_up(recorded: Trace, property: Property, checked: Span, end: Int) {
   require 0 <= end
   decreases end
 
   spec triggers =
-    range_list(0, end).count(t => range.has(t) and holds(recorded, property.trigger, t))
+    range_list(0, end).count(t => checked.has(t) and holds(recorded, property.trigger, t))
   spec cancelled =
-    range_list(0, end).count(t => range.has(t) and is_cancelled_at(recorded, property, t))
+    range_list(0, end).count(t => checked.has(t) and is_cancelled_at(recorded, property, t))
   claim triggers >= cancelled
   claim (triggers > cancelled) == any t in 0..end {
-    range.has(t) and (is_answered_at(recorded, property, t) or fails_at(recorded, property, t))
+    checked.has(t) and (is_answered_at(recorded, property, t) or fails_at(recorded, property, t))
   }
 
   if end > 0 {
-    fates_add_up(recorded, property, range, end - 1)
+    fates_add_up(recorded, property, checked, end - 1)
     has_one_fate(recorded, property, end - 1)
   }
 }
 
 // All that the verdict says about its property is what the trace shows.
 pub spec fn Verdict.is_true_of(self, recorded: Trace) -> Bool {
-  @trigger_count == triggers_in(recorded, @property, @range)
-    and @cancelled_count == cancellations_in(recorded, @property, @range)
+  @trigger_count == triggers_in(recorded, @property, @checked)
+    and @cancelled_count == cancellations_in(recorded, @property, @checked)
     and (every t: Int {
-      @failed.has(t) == (@range.has(t) and fails_at(recorded, @property, t))
+      @failed.has(t) == (@checked.has(t) and fails_at(recorded, @property, t))
     })
     and (every t: Int { @responses.has(t) == holds(recorded, @property.response, t) })
 }
 
-pub fn Verdict.is_violated(self) -> Bool {
+pub fn Verdict.has_failed_trigger(self) -> Bool {
   claim result == any t: Int { @failed.has(t) }
 
   @failed.first_from(0) is not none
 }
 
+// The trigger is true in no checked cycle, or is always cancelled.
+fn Verdict.breaks_must_trigger(self) -> Bool { @trigger_count == @cancelled_count }
+
 // Decides both the property's PASS or FAIL and its part in the exit code.
-pub fn Verdict.is_failure(self, must_trigger: Bool) -> Bool {
+pub fn Verdict.is_pass(self, must_trigger: Bool) -> Bool {
   claim every recorded: Trace {
     if @is_true_of(recorded) {
       result
-        == (@is_violated() or (must_trigger and not is_ever_answered(recorded, @property, @range)))
+        == (not @has_failed_trigger()
+          and (not must_trigger or is_ever_answered(recorded, @property, @checked)))
     }
   } by {
-    fates_add_up(recorded, @property, @range, recorded.cycle_count)
+    fates_add_up(recorded, @property, @checked, recorded.cycle_count)
   }
 
-  @is_violated() or (must_trigger and @trigger_count == @cancelled_count)
+  not @has_failed_trigger() and not (must_trigger and @breaks_must_trigger())
 }
 
 pub fn Verdict.failure_count(self) -> Int {
-  claim (result > 0) == @is_violated()
+  claim (result > 0) == @has_failed_trigger()
   claim every recorded: Trace {
-    if @is_true_of(recorded) { result == failures_in(recorded, @property, @range) }
+    if @is_true_of(recorded) { result == failures_in(recorded, @property, @checked) }
   }
 
   @failed.count()

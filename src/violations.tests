@@ -7,8 +7,8 @@ test "the properties' failed triggers are merged by trigger cycle, and not by de
   recorded = traces.parse("a 1*2 0 1\nb 0 1*2 0\nstuck 0*4")
   var judge = Judge(recorded)
   wanted = properties.parse_file("a -> stuck within 9\na -> a within 0\nb -> stuck within 1")
-  range = Span { start: 0, end: recorded.cycle_count }
-  results = wanted.map(property => judge.verdict(property, range))
+  checked = Span { start: 0, end: recorded.cycle_count }
+  results = wanted.map(property => judge.verdict(property, checked))
 
   var queue = Queue(results), listed = List<(Int, Int, Int)>()
   while queue.pop() is some(next) { listed.push((next.trigger, next.index, next.deadline)) }
