@@ -1,5 +1,5 @@
 // Combines sets of cycles, as `&&` and `||` do.
-import ./cycles { Cycle, CycleSet, Span, few, max_cycles }
+import ./cycles { Cycle, CycleSet, Span, max_cycles }
 
 // Returns the cycles that are in both sets. It jumps over any stretch that one of them lacks, so a
 // busy set costs little beside a quiet one.
@@ -57,6 +57,10 @@ pub fn Part.of(take set: Frozen<CycleSet>) -> Part {
   Part { span_count: set.value.spans.size, set, mask: none }
 }
 
+// With up to this many spans for each of its mask's, a set takes little more memory to copy than
+// to share, and the copy is quicker to search.
+pub const max_copied_ratio = 4
+
 // Returns the cycles that are in both sets, in time and memory that go by the mask's spans alone.
 pub fn Part.masked(set: Frozen<CycleSet>, mask: CycleSet) -> Part {
   claim every cycle: Int {
@@ -64,7 +68,9 @@ pub fn Part.masked(set: Frozen<CycleSet>, mask: CycleSet) -> Part {
   }
 
   span_count = set.value.spans_among(mask)
-  if span_count <= few * mask.spans.size { return Part.of(Frozen.of(overlap(set.value, mask))) }
+  if span_count <= max_copied_ratio * mask.spans.size {
+    return Part.of(Frozen.of(overlap(set.value, mask)))
+  }
 
   // Each span that's kept starts in the set, so that a search never has to try more than two.
   var trimmed = CycleSet()
@@ -257,14 +263,20 @@ pub fn Union.merged(self) -> Frozen<CycleSet> {
   Frozen.of(all)
 }
 
-// Returns the same cycles, in the parts that suit about this many searches. A part that has fewer
-// spans than that is quicker to merge with the others than to search each time.
-pub fn Union.prepared_for(take self, searches: Int) -> Union {
+// Returns the same cycles, with the parts that have up to this many spans merged into one.
+pub fn Union.merged_up_to(take self, max_spans: Int) -> Union {
   claim every cycle: Int { result.has(cycle) == (old self).has(cycle) }
 
   if @parts.size < 2 { return self }
 
-  quiet = Union { parts: @parts.filter(part => part.span_count <= searches) }
-  busy = @parts.filter(part => part.span_count > searches)
+  quiet = Union { parts: @parts.filter(part => part.span_count <= max_spans) }
+  busy = @parts.filter(part => part.span_count > max_spans)
   Union { parts: busy + [Part.of(quiet.merged())] }
+}
+
+// Returns the same cycles in at most one part. A lone part stays shared, and keeps any mask.
+pub fn Union.in_one_part(take self) -> Union {
+  claim every cycle: Int { result.has(cycle) == (old self).has(cycle) }
+
+  if @parts.size < 2 { self } else { Union { parts: [Part.of(@merged())] } }
 }

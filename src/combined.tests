@@ -13,7 +13,8 @@ test "every three sets of five cycles combine as their bits do" {
         sets: List<CycleSet> = [waves[a], waves[b], waves[c]]
         expect intersection_of(sets) == waves[a & b & c]
         expect union_of(sets).merged().value == waves[a | b | c]
-        expect union_of(sets).prepared_for(1).merged().value == waves[a | b | c]
+        expect union_of(sets).merged_up_to(1).merged().value == waves[a | b | c]
+        expect union_of(sets).in_one_part() == union_of([waves[a | b | c]])
       }
     }
   }
@@ -27,8 +28,8 @@ test "a union's next span is the earliest of any part's, and doesn't begin too s
   expect either.span_from(9) is none
 }
 
-test "only the parts that are quieter than the searches are merged" {
-  expect union_of([wave("#...."), wave("#.#.#"), wave("...#.")]).prepared_for(2)
+test "only the parts that are quiet enough are merged" {
+  expect union_of([wave("#...."), wave("#.#.#"), wave("...#.")]).merged_up_to(2)
     == union_of([wave("#.#.#"), wave("#..#.")])
 }
 

@@ -89,17 +89,23 @@ pub fn CycleSet.first_from(self, from: Int) -> Cycle? {
   max(span.start, from)
 }
 
-// Up to this many spans for each of another set's are too few to be worth sparing.
-pub const few = 4
+// A set with up to this many spans for each of another's is counted whole, to save the searches.
+const max_unsearched_ratio = 4
+
+// A span of up to this many cycles has room for too few changes to be worth a search.
+const max_unsearched_length = 4
 
 // Estimates how many of the set's spans meet the other set, to within a few for each of the other's
 // spans. It takes time by the quieter of the two.
 pub fn CycleSet.spans_among(self, other: CycleSet) -> Int {
-  if @spans.size <= few * other.spans.size { return @spans.size }
+  if @spans.size <= max_unsearched_ratio * other.spans.size { return @spans.size }
 
   other.spans.sum(span => {
+    // Callers want the changes inside the span, and one can only come between two of its cycles. So
+    // a trigger that lasts one cycle meets none, however busy the set is.
     length = span.end - span.start
-    if length <= few { length - 1 } else { @position_from(span.end) - @position_from(span.start) }
+    if length <= max_unsearched_length { return length - 1 }
+    @position_from(span.end) - @position_from(span.start)
   })
 }
 

@@ -20,7 +20,7 @@
 // which goes one cycle at a time.
 import ./checker
 import ./conditions { Finder, holds, makes_sense }
-import ./cycles { CycleSet, Span, few, max_cycles }
+import ./cycles { CycleSet, Span, max_cycles }
 import ./digests { Digest, spans_per_block }
 import ./ledger { Ledger, Settlers }
 import ./plain { Window }
@@ -32,6 +32,9 @@ import ./verdicts { Verdict, fails_at, is_cancelled_at }
 
 // A digest's blocks take about as much memory as one span in this many.
 const compression = 6
+
+// A digest searches up to this many parts where they are. More than that are merged, into a copy.
+const max_unmerged_parts = 4
 
 // Judges properties against one trace, and keeps the work that later properties can use again.
 pub type Judge {
@@ -195,12 +198,11 @@ fn Judge.digest(edit self, settlers: Settlers, steps: Int) -> Frozen<Digest>? {
   span_count = window.responses.span_count() + window.cancels.span_count()
   if not @ledger.pay(settlers, steps, price: span_count) { return none }
 
-  // A few parts are searched where they are. More than that are merged, into a copy.
-  is_merged = window.responses.parts.size + window.cancels.parts.size > few
-  copied = if is_merged { span_count } else { 0 }
-  if @ledger.make_room(copied + span_count / compression) { @digests.clear() }
+  is_merged = window.responses.parts.size + window.cancels.parts.size > max_unmerged_parts
+  size = span_count / compression + if is_merged { span_count } else { 0 }
+  if @ledger.make_room(size) { @digests.clear() }
 
-  digest = Frozen.of(Digest(settling.prepared_for(window, copied)))
+  digest = Frozen.of(Digest(if is_merged { settling.merged(window) } else { window }))
   @digests[settlers] = digest
   digest
 }

@@ -93,13 +93,25 @@ pub fn steps(triggers: CycleSet, window: Window) -> Int {
   min(triggers.spans.size + changes, triggers.count())
 }
 
-// Returns the same window, in the parts that suit about this many searches.
+// Returns the same window, in the parts that suit about this many searches. A part that has fewer
+// spans than that is quicker to merge with the others than to search each time.
 pub fn prepared_for(take window: Window, searches: Int) -> Window {
   claim result.agrees_with(old window) and result.bound == (old window).bound
 
   Window {
-    responses: window.responses.prepared_for(searches),
-    cancels: window.cancels.prepared_for(searches),
+    responses: window.responses.merged_up_to(searches),
+    cancels: window.cancels.merged_up_to(searches),
+    bound: window.bound,
+  }
+}
+
+// Returns the same window, with at most one part each for its responses and its cancels.
+pub fn merged(take window: Window) -> Window {
+  claim result.agrees_with(old window)
+
+  Window {
+    responses: window.responses.in_one_part(),
+    cancels: window.cancels.in_one_part(),
     bound: window.bound,
   }
 }

@@ -1,6 +1,6 @@
 // Says when a term is true, and finds those cycles in a trace.
-import ./combined { Part, Union }
-import ./cycles { CycleSet, few }
+import ./combined { Part, Union, max_copied_ratio }
+import ./cycles { CycleSet }
 import ./properties { Term, Test }
 import ./signals { Signal }
 import ./syntax { Mistake }
@@ -108,6 +108,9 @@ pub fn cycles_where(recorded: Trace, term: Term) -> CycleSet {
   }
 }
 
+// Sharing saves nothing on a signal with up to this many unknown runs, and costs an extra pass.
+const max_unshared_unknown_runs = 4
+
 // On a signal that's often unknown, every `s!=VALUE` is true in nearly the same cycles as `s!=x`,
 // and likewise inside `rose`. Returns that term, whose cycles they can all share. Any other term
 // takes memory only by the runs of its own value.
@@ -118,7 +121,7 @@ pub fn base_of(recorded: Trace, term: Term) -> Term? {
 
   // A missing signal is refused when the term is looked for by itself.
   signal = recorded.signal(term.test.signal) catch _ { return none }
-  if signal.unknown_run_count <= few { return none }
+  if signal.unknown_run_count <= max_unshared_unknown_runs { return none }
 
   Term { edge: term.edge, test: Test { ..term.test, value: "x" } }
 }
@@ -138,5 +141,7 @@ pub fn cycles_among(recorded: Trace, term: Term, base: Frozen<CycleSet>) -> Unio
   if term.edge is none { return Union { parts: [shared] } }
 
   // The test rises where the signal becomes known, and also where it leaves the value.
-  Union { parts: [shared, Part.of(Frozen.of(rises(away)))] }.prepared_for(few * away.spans.size)
+  Union { parts: [shared, Part.of(Frozen.of(rises(away)))] }.merged_up_to(
+    max_copied_ratio * away.spans.size
+  )
 }
