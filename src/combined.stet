@@ -39,61 +39,62 @@ fn overlap(first: CycleSet, second: CycleSet) -> CycleSet {
   common
 }
 
-// A set of cycles, or those of them that a mask has too. With a mask, a busy set can be shared by
-// many parts that each leave out a little of it. `span_count` is an estimate.
+// The cycles of a base, or just those that a mask has too. With masks, many parts can share a busy
+// base and each leave out a little of it, as `!=` terms do (masking.stet). `span_count` is an
+// estimate.
 pub type Part {
-  pub readonly set: Frozen<CycleSet>,
+  pub readonly base: Frozen<CycleSet>,
   pub readonly mask: Frozen<CycleSet>?,
   span_count: Int,
 }
 
 pub spec fn Part.has(self, cycle: Int) -> Bool {
-  @set.value.has(cycle) and (if @mask is some(mask) { mask.value.has(cycle) } else { true })
+  @base.value.has(cycle) and (if @mask is some(mask) { mask.value.has(cycle) } else { true })
 }
 
-pub fn Part.of(take set: Frozen<CycleSet>) -> Part {
-  claim every cycle: Int { result.has(cycle) == set.value.has(cycle) }
+pub fn Part.of(take base: Frozen<CycleSet>) -> Part {
+  claim every cycle: Int { result.has(cycle) == base.value.has(cycle) }
 
-  Part { span_count: set.value.spans.size, set, mask: none }
+  Part { span_count: base.value.spans.size, base, mask: none }
 }
 
-// With up to this many spans for each of its mask's, a set takes little more memory to copy than
+// With up to this many spans for each of its mask's, a base takes little more memory to copy than
 // to share, and the copy is quicker to search.
 pub const max_copied_ratio = 4
 
 // Returns the cycles that are in both sets, in time and memory that go by the mask's spans alone.
-pub fn Part.masked(set: Frozen<CycleSet>, mask: CycleSet) -> Part {
+pub fn Part.masked(base: Frozen<CycleSet>, mask: CycleSet) -> Part {
   claim every cycle: Int {
-    result.has(cycle) == (set.value.has(cycle) and mask.has(cycle))
+    result.has(cycle) == (base.value.has(cycle) and mask.has(cycle))
   }
 
-  span_count = set.value.spans_among(mask)
+  span_count = base.value.spans_among(mask)
   if span_count <= max_copied_ratio * mask.spans.size {
-    return Part.of(Frozen.of(overlap(set.value, mask)))
+    return Part.of(Frozen.of(overlap(base.value, mask)))
   }
 
-  // Each span that's kept starts in the set, so that a search never has to try more than two.
+  // Each span that's kept starts in the base, so that a search never has to try more than two.
   var trimmed = CycleSet()
   for span in mask.spans {
-    if set.value.first_from(span.start) is some(first) and first < span.end {
+    if base.value.first_from(span.start) is some(first) and first < span.end {
       trimmed.add(first, span.end)
     }
   }
 
-  Part { set, mask: Frozen.of(trimmed), span_count }
+  Part { base, mask: Frozen.of(trimmed), span_count }
 }
 
 fn Part.as_set(self) -> Frozen<CycleSet> {
   claim every cycle: Int { result.value.has(cycle) == @has(cycle) }
 
-  if @mask is some(mask) { Frozen.of(overlap(@set.value, mask.value)) } else { @set }
+  if @mask is some(mask) { Frozen.of(overlap(@base.value, mask.value)) } else { @base }
 }
 
 fn Part.within(self, other: CycleSet) -> Part {
   claim every cycle: Int { result.has(cycle) == (@has(cycle) and other.has(cycle)) }
 
-  mask = @mask else return Part.of(Frozen.of(overlap(@set.value, other)))
-  Part.masked(@set, overlap(mask.value, other))
+  mask = @mask else return Part.of(Frozen.of(overlap(@base.value, other)))
+  Part.masked(@base, overlap(mask.value, other))
 }
 
 // Returns some cycles that the part has, beginning with the earliest that isn't before `from`.
@@ -113,7 +114,7 @@ fn Part.span_from(self, from: Cycle) -> Span? {
     invariant from <= start and every cycle in from..start { not @has(cycle) }
     decreases max_cycles - start
 
-    span = try @set.value.span_from(start)
+    span = try @base.value.span_from(start)
     start = max(start, span.start)
     mask = @mask else return Span { start, end: span.end }
     allowed = try mask.value.span_from(start)
@@ -140,7 +141,7 @@ pub fn Union.span_count(self) -> Int { @parts.sum(part => part.span_count) }
 
 // Estimates how many of the parts' spans meet the set.
 pub fn Union.spans_among(self, other: CycleSet) -> Int {
-  @parts.sum(part => min(part.span_count, part.set.value.spans_among(other)))
+  @parts.sum(part => min(part.span_count, part.base.value.spans_among(other)))
 }
 
 // Returns some cycles that the union has, beginning with the earliest that isn't before `from`.
@@ -185,20 +186,30 @@ pub fn Union.clipped(take self, span: Span) -> Union {
   @within(kept)
 }
 
-// Returns the cycles that are in both unions. If they're masks of the same set, so is the result.
+// Returns a set that stands for this union wherever the other is true. If both are of the same
+// base, that's just the mask, which saves copying the base.
+fn Union.as_mask_for(self, other: Union) -> Frozen<CycleSet> {
+  claim every cycle: Int {
+    if other.has(cycle) { result.value.has(cycle) == @has(cycle) }
+  }
+
+  if @parts is [own]
+      and own.mask is some(mask)
+      and other.parts is [only]
+      and only.base == own.base {
+    return mask
+  }
+
+  @merged()
+}
+
+// Returns the cycles that are in both unions.
 fn common_to(quieter: Union, busier: Union) -> Union {
   claim every cycle: Int {
     result.has(cycle) == (quieter.has(cycle) and busier.has(cycle))
   }
 
-  if quieter.parts is [one]
-      and one.mask is some(mask)
-      and busier.parts is [other]
-      and other.set == one.set {
-    return busier.within(mask.value)
-  }
-
-  busier.within(quieter.merged().value)
+  busier.within(quieter.as_mask_for(busier).value)
 }
 
 spec fn all_have(unions: [Union], cycle: Int) -> Bool {

@@ -71,7 +71,7 @@ test "a busy set with a quiet mask is shared, and has just the cycles that are i
 
     masked = Union { parts: [Part.masked(Frozen.of(busy), mask)] }
     both = overlap(busy, mask)
-    expect masked.parts[0].set.value == busy
+    expect masked.parts[0].base.value == busy
     expect masked.merged().value == both
     for from in 0..=120 {
       expect masked.span_from(from) == Union.of(both).span_from(from)

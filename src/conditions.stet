@@ -1,5 +1,7 @@
 // Says when a condition is true, and finds those cycles in a trace.
 import ./combined { Part, Union }
+import ./cycles { CycleSet }
+import ./masking { Base }
 import ./properties { Alternative, Condition, Term }
 import ./terms { is_true }
 import ./traces { Trace }
@@ -22,15 +24,20 @@ pub spec fn makes_sense(recorded: Trace, condition: Condition) -> Bool {
   every alternative in condition.alternatives { all_make_sense(recorded, alternative) }
 }
 
-// Looks for each term and each alternative once, however many conditions have it.
+// Looks for each term, each base that terms share (masking.stet) and each alternative once, however
+// many conditions have it.
 pub type Finder {
   pub readonly recorded: read Trace,
   terms: Map<Term, Union>,
+  bases: Map<Base, Frozen<CycleSet>>,
   alternatives: Map<Alternative, Union>,
 }
   claim every term, cycles in @terms {
     terms.makes_sense(@recorded, term)
       and every cycle: Int { cycles.has(cycle) == is_true(@recorded, term, cycle) }
+  }
+  claim every base, cycles in @bases {
+    every cycle: Int { cycles.value.has(cycle) == base.has(@recorded, cycle) }
   }
   claim every alternative, cycles in @alternatives {
     all_make_sense(@recorded, alternative)
@@ -40,7 +47,22 @@ pub type Finder {
 pub fn Finder.new(recorded: Trace) -> Finder {
   claim identical(result.recorded, recorded)
 
-  Finder { recorded, terms: Map(), alternatives: Map() }
+  Finder { recorded, terms: Map(), bases: Map(), alternatives: Map() }
+}
+
+fn Finder.base_cycles(edit self, base: Base) -> Frozen<CycleSet> {
+  proved require @recorded.has_signal(base.signal)
+  claim identical(@recorded, old @recorded)
+  claim succeeds
+  claim if succeeds {
+    every cycle: Int { result.value.has(cycle) == base.has(@recorded, cycle) }
+  }
+
+  if @bases.get(base) is some(known) { return known }
+
+  cycles = Frozen.of(masking.base_cycles(@recorded, base))
+  @bases[base] = cycles
+  cycles
 }
 
 fn Finder.term_cycles(edit self, term: Term) -> Union {
@@ -51,9 +73,9 @@ fn Finder.term_cycles(edit self, term: Term) -> Union {
   }
 
   if @terms.get(term) is some(known) { return known }
-  cycles = if terms.base_of(@recorded, term) is some(base) {
-    shared = @term_cycles(base).merged()
-    terms.cycles_among(@recorded, term, shared)
+  cycles = if masking.base_of(@recorded, term) is some(base) {
+    shared = @base_cycles(base)
+    masking.masked_cycles(@recorded, term, shared)
   } else {
     Union.of(terms.cycles_where(@recorded, term))
   }

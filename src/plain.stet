@@ -67,7 +67,7 @@ fn occurs_in_any(events: Union, cycle: Int) -> Bool {
   claim result == events.has(cycle)
 
   events.parts.any(part => {
-    occurs(part.set.value, cycle)
+    occurs(part.base.value, cycle)
       and (if part.mask is some(mask) { occurs(mask.value, cycle) } else { true })
   })
 }

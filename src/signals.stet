@@ -95,27 +95,14 @@ pub fn Signal.cycles_with_other(self, value: Str) -> CycleSet {
   matching
 }
 
-// The same, but each span goes on through any unknown cycles that follow it. So there are at most
-// as many gaps as runs of this value, and one more, however often the signal is unknown.
-pub fn Signal.cycles_away_from(self, value: Str) -> CycleSet {
-  claim every cycle: Int {
-    if @is_known(cycle) { result.has(cycle) == not @has_value(value, cycle) }
-  }
+// Returns the cycles in which the signal isn't unknown.
+pub fn Signal.known_cycles(self) -> CycleSet {
+  claim every cycle: Int { result.has(cycle) == @is_known(cycle) }
 
-  claim every cycle: Int {
-    if result.has(cycle) and not result.has(cycle - 1) { @is_known(cycle) }
-  }
-
-  var away = CycleSet()
+  var known = CycleSet()
   for run in @runs {
-    is_away = if is_unknown(run.value) {
-      run.start > 0 and away.end() == run.start
-    } else {
-      run.value != value
-    }
-
-    if is_away { away.add(run.start, run.end) }
+    if not is_unknown(run.value) { known.add(run.start, run.end) }
   }
 
-  away
+  known
 }

@@ -1,5 +1,4 @@
 // Says when a term is true, and finds those cycles in a trace.
-import ./combined { Part, Union, max_copied_ratio }
 import ./cycles { CycleSet }
 import ./properties { Term, Test }
 import ./signals { Signal }
@@ -51,7 +50,7 @@ pub spec fn makes_sense(recorded: Trace, term: Term) -> Bool {
 fn is_bit_value(value: Str) -> Bool { value is "0" | "1" | "x" | "X" | "z" | "Z" }
 
 // Returns the first cycle of each span.
-fn rises(passing: CycleSet) -> CycleSet {
+pub fn rises(passing: CycleSet) -> CycleSet {
   claim every cycle: Int {
     result.has(cycle) == (passing.has(cycle) and not passing.has(cycle - 1))
   }
@@ -106,42 +105,4 @@ pub fn cycles_where(recorded: Trace, term: Term) -> CycleSet {
     some(:rose) => rises(passing)
     some(:fell) => falls(passing, signal)
   }
-}
-
-// Sharing saves nothing on a signal with up to this many unknown runs, and costs an extra pass.
-const max_unshared_unknown_runs = 4
-
-// On a signal that's often unknown, every `s!=VALUE` is true in nearly the same cycles as `s!=x`,
-// and likewise inside `rose`. Returns that term, whose cycles they can all share. Any other term
-// takes memory only by the runs of its own value.
-pub fn base_of(recorded: Trace, term: Term) -> Term? {
-  if term.test.comparison is not :unequal or term.test.value == "x" or term.edge == :fell {
-    return none
-  }
-
-  // A missing signal is refused when the term is looked for by itself.
-  signal = recorded.signal(term.test.signal) catch _ { return none }
-  if signal.unknown_run_count <= max_unshared_unknown_runs { return none }
-
-  Term { edge: term.edge, test: Test { ..term.test, value: "x" } }
-}
-
-// Returns the term's cycles, given those of its base, in memory that goes by the runs of its value.
-pub fn cycles_among(recorded: Trace, term: Term, base: Frozen<CycleSet>) -> Union {
-  proved require base_of(recorded, term) is some(shared)
-    and every cycle: Int { base.value.has(cycle) == is_true(recorded, shared, cycle) }
-
-  claim succeeds == makes_sense(recorded, term)
-  claim if succeeds {
-    every cycle: Int { result.has(cycle) == is_true(recorded, term, cycle) }
-  }
-
-  away = recorded.signal(term.test.signal).cycles_away_from(term.test.value)
-  shared = Part.masked(base, away)
-  if term.edge is none { return Union { parts: [shared] } }
-
-  // The test rises where the signal becomes known, and also where it leaves the value.
-  Union { parts: [shared, Part.of(Frozen.of(rises(away)))] }.merged_up_to(
-    max_copied_ratio * away.spans.size
-  )
 }

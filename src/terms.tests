@@ -1,14 +1,5 @@
-import ./conditions { Finder }
 import ./cycles { Span, max_cycles }
-import ./waves { wave }
-
-// Returns the cycles in which the term is true, if the signal `s` has these runs.
-fn found(term: Str, runs: Str) -> CycleSet {
-  recorded = traces.parse("s {runs}")
-  var finder = Finder(recorded)
-  finder.cycles(properties.Condition { alternatives: [[properties.parse_term(term)]] })
-    .merged().value
-}
+import ./waves { found, wave }
 
 test "rose is true where a test becomes true, even at cycle 0 or from an unknown" {
   expect found("rose(s)", "1*2 0 1*2 x 1") == wave("#..#..#")
@@ -46,26 +37,4 @@ test "an edge can be in the longest trace's last cycle" {
 
 test "an edge of a missing signal, or of a bus as a bit, is refused" {
   expect found(each("rose(t)", "fell(t!=1)", "rose(s)", "fell(!s)"), "0 1 2") fails Mistake { .. }
-}
-
-table Phrase | runs: Str {
-  alone      | "A"
-  other      | "B*2"
-  unknown    | "xz"
-  transfers  | "B x C*2 Z B xx*2 C B x B x C z B x B x C x B x"
-}
-
-type Phrases = List<Phrase> where 1 <= it.size <= 12
-
-test "two != terms of one signal are true together where both are" (phrases: Phrases) {
-  recorded = traces.parse("s {phrases.map(phrase => phrase.runs).join(" ")}")
-  var finder = Finder(recorded)
-  both = finder.cycles(properties.parse("s!=A && s!=C -> s within 0").trigger)
-  expect both.merged().value == cycles_where(recorded, properties.parse_term("s=B"))
-}
-
-test "a term that shares its base's cycles has the same ones as it has alone" (phrases: Phrases) {
-  runs = phrases.map(phrase => phrase.runs).join(" ")
-  term = each("s!=A", "s!=B", "s!=xz", "rose(s!=A)", "rose(s!=B)", "rose(s!=xz)")
-  expect found(term, runs) == cycles_where(traces.parse("s {runs}"), properties.parse_term(term))
 }

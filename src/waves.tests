@@ -1,7 +1,10 @@
 // Helpers for tests that build sets of cycles, and unions and windows of them.
 import ./combined { Part, Union }
+import ./conditions { Finder }
 import ./cycles { Cycle, CycleSet }
 import ./plain { Window }
+import ./properties
+import ./traces
 
 // The picture has a `#` for each cycle that's in the set.
 pub fn wave(picture: Text) -> CycleSet {
@@ -23,6 +26,14 @@ pub fn wave_between(start: Cycle, end: Cycle) -> CycleSet {
   var set = CycleSet()
   set.add(start, end)
   set
+}
+
+// Returns the cycles in which the term is true, if the signal `s` has these runs.
+pub fn found(term: Str, runs: Str) -> CycleSet {
+  recorded = traces.parse("s {runs}")
+  var finder = Finder(recorded)
+  finder.cycles(properties.Condition { alternatives: [[properties.parse_term(term)]] })
+    .merged().value
 }
 
 // Each set is one part.
