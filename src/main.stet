@@ -3,8 +3,9 @@ import cli
 import io
 import system
 import user
+import ./command_line { Options }
 import ./conditions { holds }
-import ./cycles { Cycle, Span }
+import ./cycles { Span }
 import ./judging { Judge }
 import ./properties { Property }
 import ./ranges { Range }
@@ -12,49 +13,6 @@ import ./report { Report }
 import ./syntax { Mistake }
 import ./traces { Trace }
 import ./verdicts { Verdict, fails_at, is_answered_at, makes_sense }
-
-// Checks a signal trace for properties such as 'req -> gnt within 8', and reports each trigger that
-// got no response in time.
-//
-// TRIGGER, RESPONSE and CONDITION are each one or more terms joined by && or ||. && binds tighter,
-// and there's no grouping. A term has no spaces, and is a test or an edge:
-// SIGNAL, !SIGNAL  the bit is 1, or is 0
-// SIGNAL=VALUE     the signal has that value
-// SIGNAL!=VALUE    it has another value, and isn't unknown
-// rose(TEST)       the test is true, and wasn't in the cycle before (or this is cycle 0)
-// fell(TEST)       the test was true in the cycle before, isn't now, and the signal isn't unknown
-// A value is unknown when every character of it is x, X, z or Z.
-// Beware that rose(req) sees back-to-back requests as one if req never drops.
-//
-// `unless` cancels a trigger if CONDITION is true in its window, no later than its response:
-// 'rose(req) && mode!=OFF -> gnt || err within 8 unless rst'
-//
-// --from and --to only choose the triggers. Each is still judged against the whole trace, so a
-// response after --to counts, and cycles keep their numbers. Each can only be given once.
-data Options {
-  trace_file: cli.FileOrDash,  // lines such as `req 0*10 1 0*5`, or - for standard input
-  properties: List<Text>,      // [NAME:] TRIGGER -> RESPONSE within N [unless CONDITION]
-  files: List<cli.File>,       // check the properties in this file too, one on each line
-  show: List<Text>,            // show this signal's values in every entry too
-  context: Cycle = 2,          // cycles to show each side of a trigger and of its deadline
-  // fail any property whose trigger is true in no cycle, or is always cancelled
-  must_trigger: Bool,
-  from: Limit,  // check only the triggers at cycle A or later
-  to: Limit,    // check only the triggers at cycle B or earlier
-}
-
-// It's a list so that a second value is refused. An optional would just keep the last.
-type Limit = List<Cycle> where it.size <= 1, "it can only be given once"
-
-Options is cli.Cli {
-  trace_file as "TRACE",
-  properties as "PROPERTY",
-  files as "-f --file FILE",
-  show as "-s --show SIGNAL",
-  context as "-C --context N",
-  from as "--from A",
-  to as "--to B"
-}
 
 const all_passed = 0
 const some_failed = 1
@@ -168,11 +126,6 @@ fn page(findings: Report) {
   }) catch e {
     fail Stop { exit_code: report_lost, message: "couldn't show the report: {e}" }
   }
-}
-
-// The cycle is before no --from and after no --to. With neither option, that's every cycle.
-spec fn Options.covers(self, cycle: Int) -> Bool {
-  (every first in @from { first <= cycle }) and (every last in @to { cycle <= last })
 }
 
 spec fn has_any_failed_trigger(recorded: Trace, wanted: [Property], options: Options) -> Bool {
@@ -315,25 +268,11 @@ fn run(options: Options) -> u8 {
   }
 }
 
-// The library says that any list can be repeated, which isn't so of a Limit.
-fn print_help(help: [LogLine]) {
-  for line in help {
-    text = line.unquoted()
-    is_limit = text.starts_with("  --from ") or text.starts_with("  --to ")
-    Console.print(if is_limit { text.trim_suffix(" (can be repeated)") } else { text[..] })
-  }
-}
-
 fn main() -> u8 {
   // Once the options are understood, 0 and 1 can only be the verdict.
   claim result >= 2 or cli.read<Options> failed _ or any run(_) returned code { code == result }
 
-  options = cli.read<Options>("monitor", prints_help: false) catch e {
-    if e.reason is not :help { return cli.report(e) }
-    print_help(e.help)
-    return 0
-  }
-
+  options = command_line.read() catch e { return command_line.report(e) }
   run(options) catch stop {
     io.report(stop.exit_code, "monitor: {system.unquoted_line(stop.message)}")
   }
