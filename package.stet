@@ -4,4 +4,4 @@ stet 55 sha384:26ddffcae810c9e652173bd82c143449b901fbec22662ef3d37be99e9c436ea6b
 limits src/main.stet
   may read args
   may run anything  // The pager is whatever the user's PAGER names.
-  only src/main may use user.any_pager
+  only src/paging may use user.any_pager

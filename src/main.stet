@@ -2,99 +2,21 @@
 import cli
 import io
 import system
-import user
 import ./command_line { Options }
 import ./conditions { holds }
 import ./cycles { Span }
 import ./judging { Judge }
+import ./loading { read_properties, read_trace }
+import ./paging { page }
 import ./properties { Property }
 import ./ranges { Range }
 import ./report { Report }
-import ./syntax { Mistake }
+import ./stops { refusal }
 import ./traces { Trace }
 import ./verdicts { Verdict, fails_at, is_answered_at, makes_sense }
 
 const all_passed = 0
 const some_failed = 1
-const bad_input = 2
-const report_lost = 3
-
-const pager_batch_bytes = 32 * 1024
-
-// Stops the command with this exit code and message, which can't be mistaken for a verdict.
-type Stop { exit_code: u8, message: Text }
-  claim @exit_code == 2 or @exit_code == 3
-
-fn refusal(source: Str, mistake: Mistake) -> Stop {
-  line = if mistake.line_number is some(number) { ":{number}" } else { "" }
-  Stop { exit_code: bad_input, message: "{source}{line}: {mistake.message}" }
-}
-
-// Reads standard input if there's no path. Bytes that aren't UTF-8 can only pass in a comment.
-fn read_text(path: Path?) -> Text {
-  claim if succeeds {
-    any io.Reader.read_all(_, _) returned whole { result == whole.utf8_lossy() }
-  }
-
-  bytes = io.reader_or_stdin(path).read_all() catch e {
-    fail Stop { exit_code: bad_input, message: "{e.unquoted()}" }
-  }
-
-  bytes.utf8_lossy()
-}
-
-fn read_trace(file: cli.FileOrDash) -> Trace {
-  // All that was read is parsed.
-  claim before traces.parse(text) { last read_text returned whole and text == whole }
-  claim if fails { read_text failed _ or traces.parse failed _ }
-
-  traces.parse(read_text(file.path())) catch Mistake(e) { fail refusal("{file}", e) }
-}
-
-fn read_property_file(file: cli.File) -> List<Property> {
-  // All that was read is parsed.
-  claim before properties.parse_file(text) { last read_text returned whole and text == whole }
-  claim if fails { read_text failed _ or properties.parse_file failed _ }
-
-  properties.parse_file(read_text(file.path())) catch Mistake(e) { fail refusal("{file}", e) }
-}
-
-fn read_properties(options: Options) -> List<Property> {
-  claim if succeeds { not result.is_empty() }
-  claim if fails {
-    read_property_file failed _
-      or properties.parse failed _
-      or (options.files.is_empty() and options.properties.is_empty())
-  }
-
-  // Every file is read, and no property from a file or from the command line is left out.
-  claim if succeeds {
-    every file in options.files {
-      any read_property_file(from) returned listed {
-        identical(from, file) and every property in listed { result.has(property) }
-      }
-    }
-  }
-
-  claim if succeeds {
-    every text in options.properties {
-      any properties.parse(from) returned property { from == text and result.has(property) }
-    }
-  }
-
-  var all = List<Property>()
-  for file in options.files { all += read_property_file(file) }
-
-  for text in options.properties {
-    all.push(properties.parse(text) catch e { fail refusal("'{text}'", e) })
-  }
-
-  if all.is_empty() {
-    fail Stop { exit_code: bad_input, message: "there's no property to check" }
-  }
-
-  all
-}
 
 fn judge_all(recorded: Trace, wanted: [Property], checked: Span) -> List<Verdict> {
   claim succeeds == every property in wanted { makes_sense(recorded, property) }
@@ -108,24 +30,6 @@ fn judge_all(recorded: Trace, wanted: [Property], checked: Span) -> List<Verdict
   wanted.map(property => judge.verdict(property, checked) catch e {
     fail refusal("'{property}'", e)
   })
-}
-
-// The report is written only as fast as the pager reads it, and quitting the pager stops it.
-fn page(findings: Report) {
-  user.any_pager(add => {
-    var pending = List<u8>()
-    findings.write(piece => {
-      pending.extend(piece)
-      if pending.size >= pager_batch_bytes {
-        add(pending)
-        pending.clear()
-      }
-    })
-
-    add(pending)
-  }) catch e {
-    fail Stop { exit_code: report_lost, message: "couldn't show the report: {e}" }
-  }
 }
 
 spec fn has_any_failed_trigger(recorded: Trace, wanted: [Property], options: Options) -> Bool {
