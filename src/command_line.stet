@@ -1,6 +1,7 @@
 // The command's options and their help. The comments on `Options` are that help.
 import cli
 import ./cycles { Cycle }
+import ./ranges { Range }
 
 // Checks a signal trace for properties such as 'req -> gnt within 8', and reports each trigger that
 // got no response in time.
@@ -65,4 +66,20 @@ pub fn report(error: cli.Error) -> u8 {
 // The cycle is before no --from and after no --to. With neither option, that's every cycle.
 pub spec fn Options.covers(self, cycle: Int) -> Bool {
   (every first in @from { first <= cycle }) and (every last in @to { cycle <= last })
+}
+
+// The range is the cycles of the trace that the options cover, and knows if it was asked for. A
+// --from that would check nothing has no such range, and nor is any --to overruled.
+pub spec fn Options.asks_for(self, range: Range, cycle_count: Int) -> Bool {
+  (every t: Int { range.cycles.has(t) == (0 <= t < cycle_count and @covers(t)) })
+    and range.is_given == (@from.size + @to.size > 0)
+    and (every first in @from { range.cycles.has(first) })
+    and every last in @to { range.cycles.end == min(last + 1, cycle_count) }
+}
+
+pub fn Options.range(self, cycle_count: Cycle) -> Range {
+  claim if succeeds { @asks_for(result, cycle_count) }
+  claim fails == any first in @from { first >= cycle_count or not @covers(first) }
+
+  Range(@from.first(), @to.first(), cycle_count)
 }
