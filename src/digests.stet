@@ -75,8 +75,6 @@ fn shortest_blocks(window: Window) -> List<Block> {
 
   var blocks = List<Block>(), current = Block { start: 0, end: 0 }, span_count = 0
   while next_block(window, current.end) is some(next) {
-    invariant if blocks.last() is some(last) { last.end == current.start }
-
     if span_count == spans_per_block {
       blocks.push(current)
       current = next

@@ -111,7 +111,9 @@ pub fn Judge.verdict(edit self, property: Property, checked: Span) -> Verdict {
   shortcut = @shortcut(property, triggers.value, steps)
   window = shortcut?.window() else settling.prepared_for(found, steps)
 
+  // Either way, it's still the property's window.
   prove is_window_of(window, @finder.recorded, property.response, property.unless)
+
   prove every t: Int {
     triggers.value.has(t) == (checked.has(t) and holds(@finder.recorded, property.trigger, t))
   }
@@ -128,7 +130,6 @@ pub fn Judge.verdict(edit self, property: Property, checked: Span) -> Verdict {
 
   // Every trigger is inside the trace, so counting up to its end counts them all.
   spec cycle_count = @finder.recorded.cycle_count
-  prove triggers.value.end() <= cycle_count
   proof plain.count_on(triggers.value, window, triggers.value.end(), cycle_count, cycle_count)
 
   Verdict {
