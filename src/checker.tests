@@ -1,5 +1,6 @@
 import ./cycles { Span, max_cycles }
-import ./waves { wave_between, wave_of_bits, window_of }
+import ./digests { Digest }
+import ./waves { wave, wave_between, wave_of_bits, window_of }
 
 test "every trace of six cycles gets the same verdicts as it does one cycle at a time" {
   waves = List.filled_by(64, bits => wave_of_bits(bits))
@@ -39,4 +40,40 @@ test "the longest trace is judged at once, whatever the bound" {
   expect tally(always, window_of([empty], [last], 8)).cancelled_count == 9
   expect tally(always, window_of([last], [last], max_cycles))
     == Tally { cancelled_count: max_cycles, failed: empty }
+}
+
+// All but the last of these are long enough for a leap.
+table Texture | picture: Str | times: Int {
+  off         | "."          | 150
+  on          | "#"          | 150
+  busy        | ".#"         | 75
+  sparse      | "#.."        | 50
+  uneven      | "##..#....#" | 15
+  pause       | "#........"  | 1
+}
+
+type Textures = List<Texture> where it.size <= 6
+type Bound = Int where 0 <= it <= 9
+
+fn drawn(textures: [Texture]) -> CycleSet {
+  wave(textures.map(texture => texture.picture.repeat(texture.times)).join(""))
+}
+
+test "a shortcut changes no verdict" (
+  triggers: Textures,
+  responses: (Textures, Textures),
+  cancels: (Textures, Textures),
+  bound: Bound,
+) {
+  set_time_limit(120s)
+
+  empty = CycleSet()
+  busy = drawn([:busy, :uneven, :sparse])
+  shared = window_of([busy, drawn(responses.0)], [empty, drawn(cancels.0)], bound)
+  own = window_of([empty, drawn(responses.1)], [empty, drawn(cancels.1)], bound)
+  shortcut = Shortcut { digest: Frozen.of(Digest(shared)), own }
+  window = shortcut.window()
+  for held in [drawn(triggers), wave("#".repeat(999))] {
+    expect tally(held, window, shortcut) == plain.tally(held, window)
+  }
 }
