@@ -50,6 +50,6 @@ Refusals:
 - Lines end with LF or CR LF. A file with a CR in the middle of a line is refused, even if it's
   in a comment.
 - If a `--from` is both beyond the trace and greater than `--to`, the message is about `--to`.
-- The 200 characters that `but found "WORD"` keeps are Unicode code points, and the `...` goes inside
-  the quotes. Nothing else in a message is cut, not even the command-line property that it begins
-  with, and reports cut nothing.
+- The 200 characters that `but found "WORD"` keeps are Unicode code points, and the `...` goes
+  inside the quotes. Nothing else in a message is cut, not even the command-line property that it
+  begins with, and reports cut nothing.
